@@ -1,0 +1,92 @@
+import ./grid { Direction }
+import ./helpers { fold, paper_after, pattern, punch }
+
+test "two folds through the middle make four holes from one punch" {
+  folded = paper_after(4, 4, [fold(:left, 2), fold(:down, 2), punch(0, 2)])
+  expect pattern(folded) == "..../o..o/o..o/...."
+}
+
+test "a short flap doubles only the part that it covers" {
+  folded = paper_after(6, 1, [fold(:right, 2), punch(3, 0), punch(5, 0)])
+  expect pattern(folded) == "o..o.o"
+  expect [1, 2, 3, 4, 5].map(x => folded.stack_at(Cell { x, y: 0 }).size) == [0, 2, 2, 1, 1]
+}
+
+test "an overhanging flap can be punched and folded beyond the sheet's edge" {
+  expect pattern(paper_after(6, 1, [fold(:left, 1), punch(-3, 0)])) == "....o."
+  expect pattern(paper_after(6, 1, [fold(:left, 1), fold(:right, -2), punch(-1, 0)])) == "..o..o"
+  expect pattern(paper_after(1, 4, [fold(:down, 3), punch(0, 5), punch(0, 3)])) == "o/./o/o"
+}
+
+test "a hole isn't copied by a later fold" {
+  expect pattern(paper_after(4, 1, [punch(0, 0), fold(:left, 2), punch(1, 0)])) == "ooo."
+}
+
+test "a move that misses the paper is refused" {
+  var folded = paper_after(6, 2, [fold(:right, 2)])
+  move = each(fold(:left, 2), fold(:right, 6), fold(:up, 0), punch(1, 0), punch(2, 2))
+  expect folded.play(move) fails MissesPaper {}
+  expect folded.moves.size == 1
+}
+
+// A model that works the way hands do. It moves whole piles of layers about the table, and its
+// punch goes through whichever pile is there. Each layer is labeled with its cell of the sheet.
+type Piles { piles: Map<(Int, Int), List<Cell>>, holes: Set<Cell> }
+
+fn flat_piles(sheet: Sheet) -> Piles {
+  var piles = Map<(Int, Int), List<Cell>>()
+  for x in 0..sheet.columns {
+    for y in 0..sheet.rows { piles[(x, y)] = [Cell { x, y }] }
+  }
+
+  Piles { piles, holes: Set() }
+}
+
+// Returns false if there's nothing to lift, or nothing to hold down.
+fn Piles.fold_over(edit self, toward: Direction, line: Int) -> Bool {
+  var landed = Map<(Int, Int), List<Cell>>(), lifted = 0
+  for (x, y), pile in @piles {
+    place = match toward {
+      :left if x >= line => (line - 1 - (x - line), y)
+      :right if x < line => (line + (line - 1 - x), y)
+      :up if y >= line => (x, line - 1 - (y - line))
+      :down if y < line => (x, line + (line - 1 - y))
+      else => (x, y)
+    }
+
+    if place != (x, y) { lifted += 1 }
+    landed.get_or_insert(place, []).extend(pile)
+  }
+
+  if lifted == 0 or lifted == @piles.size { return false }
+  @piles = landed
+  true
+}
+
+fn Piles.punch_through(edit self, x: Int, y: Int) -> Bool {
+  pile = @piles.get((x, y)) else return false
+  @holes.extend(pile)
+  true
+}
+
+type Near = Int where -4 <= it <= 9
+type Step = crease(Direction, Near) | hole(Near, Near)
+type Small = Int where 1 <= it <= 7
+
+test "paper agrees with piles of layers" (columns: Small, rows: Small, steps: List<Step>) {
+  var folded = paper_after(columns, rows, []), model = flat_piles(folded.sheet)
+  for step in steps {
+    (move, is_allowed) = match step {
+      :crease(toward, line) => (fold(toward, line), model.fold_over(toward, line))
+      :hole(x, y) => (punch(x, y), model.punch_through(x, y))
+    }
+
+    if is_allowed { folded.play(move) } else { expect folded.play(move) fails MissesPaper {} }
+  }
+
+  for (x, y), pile in model.piles {
+    stack = folded.stack_at(Cell { x, y })
+    expect stack.size == pile.size and Set.of(stack) == Set.of(pile)
+    for cell in pile { expect folded.has_hole(cell) == model.holes.has(cell) }
+  }
+}
