@@ -41,6 +41,10 @@ pub fn Paper.rewound(self, count: Size) -> Paper {
   Paper { sheet: @sheet, moves: @moves[..count] }
 }
 
+pub fn Paper.fold_count(self) -> Size { @moves.count(move => move is :fold(_)) }
+
+pub fn Paper.punch_count(self) -> Size { @moves.count(move => move is :punch(_)) }
+
 // Returns where each of the sheet's columns, or each of its rows, lies on the table.
 pub fn Paper.positions(self, axis: Axis) -> List<Int> {
   claim result.size == @sheet.length(axis)
