@@ -2,7 +2,10 @@
 // sheet's top left cell is at (0, 0). A flap that overhangs may reach negative coordinates.
 
 // x counts columns to the right, and y counts rows downward.
-pub type Axis = x | y
+pub table Axis | backward: Direction | forward: Direction {
+  x            | :left               | :right
+  y            | :up                 | :down
+}
 
 pub data Cell { x: Int, y: Int }
 
@@ -57,5 +60,11 @@ pub table Direction | axis: Axis | step: Int {
 // The crease is the grid line between coordinates `line - 1` and `line`. A fold toward the left
 // lifts all the paper on the crease's right, and lays it over to the left.
 pub data Fold { toward: Direction, line: Int }
+
+// Returns where the paper at this coordinate of the fold's axis ends up.
+pub fn Fold.landing(self, at: Int) -> Int {
+  mirrored = 2 * @line - 1 - at
+  if @toward.step < 0 { min(at, mirrored) } else { max(at, mirrored) }
+}
 
 pub type Move = fold(Fold) | punch(Cell)

@@ -1,6 +1,6 @@
 // A sheet of paper that can be folded and punched. It stores only the moves that were made, and
 // finds a cell by following it through them.
-import ./grid { Axis, Cell, Fold, Move, Sheet }
+import ./grid { Axis, Cell, Move, Sheet }
 import ./real_paper { are_possible, is_pierced, is_possible, lies_at, lies_on }
 
 pub type Paper { pub readonly sheet: Sheet, pub readonly moves: List<Move> }
@@ -53,6 +53,12 @@ pub fn Paper.positions(self, axis: Axis) -> List<Int> {
   List.filled_by(@sheet.length(axis), start => follow(@moves, axis, start))
 }
 
+// Returns the grid lines at the paper's two edges.
+pub fn Paper.extent(self, axis: Axis) -> (Int, Int) {
+  positions = @positions(axis).sorted()
+  (positions[0], positions[positions.size - 1] + 1)
+}
+
 // Returns where a cell of the sheet lies on the table.
 pub fn Paper.place_of(self, cell: Cell) -> Cell {
   claim lies_on(@moves, cell, result)
@@ -95,13 +101,8 @@ fn follow(moves: [Move], axis: Axis, start: Int) -> Int {
   for i, move in moves {
     invariant at == lies_at(moves[..i], axis, start)
 
-    if move is :fold(fold) and fold.toward.axis == axis { at = landing(fold, at) }
+    if move is :fold(fold) and fold.toward.axis == axis { at = fold.landing(at) }
   }
 
   at
-}
-
-fn landing(fold: Fold, at: Int) -> Int {
-  mirrored = 2 * fold.line - 1 - at
-  if fold.toward.step < 0 { min(at, mirrored) } else { max(at, mirrored) }
 }
