@@ -7,12 +7,23 @@ pub table Axis | backward: Direction | forward: Direction {
   y            | :up                 | :down
 }
 
+pub fn Axis.other(self) -> Axis {
+  if self is :x { :y } else { :x }
+}
+
 pub data Cell { x: Int, y: Int }
 
 pub fn Cell.along(self, axis: Axis) -> Int {
   match axis {
     :x => @x
     :y => @y
+  }
+}
+
+pub fn Cell.moved_to(self, axis: Axis, at: Int) -> Cell {
+  match axis {
+    :x => Cell { x: at, y: @y }
+    :y => Cell { x: @x, y: at }
   }
 }
 

@@ -139,8 +139,5 @@ fn Stacks.after(self, fold: Fold) -> Stacks {
 }
 
 fn landing(fold: Fold, place: Cell) -> Cell {
-  match fold.toward.axis {
-    :x => Cell { ..place, x: fold.landing(place.x) }
-    :y => Cell { ..place, y: fold.landing(place.y) }
-  }
+  place.moved_to(fold.toward.axis, fold.landing(place.along(fold.toward.axis)))
 }

@@ -1,0 +1,79 @@
+// The state of the game, and what the player can do to it. It knows nothing of keys or the screen.
+import random { Rng }
+import ./grid { Direction, Fold, Move }
+import ./levels { Level, deal }
+import ./round { Refusal, Round }
+import ./tool { Kind, Tool }
+
+pub type Game {
+  rng: Rng,
+  pub readonly level: Level,
+  pub readonly round: Round,
+  pub readonly tool: Tool,
+  pub readonly notice: Notice? = none,
+}
+
+pub type Action = nudge(Direction) | swap_tool | fold(Direction) | punch | undo
+
+// What the game has to say about the last action.
+pub type Notice = refused(Refusal) | already_punched | nothing_to_undo
+
+pub fn Game.new(level: Level, seed: u64) -> Game { Game.dealt(level, random.new(seed)) }
+
+fn Game.dealt(level: Level, take rng: Rng) -> Game {
+  fresh = Round.new(deal(level, edit rng))
+  Game { rng, level, round: fresh, tool: Tool.centered(:crease(:x), fresh.paper) }
+}
+
+pub fn Game.act(edit self, action: Action) {
+  @notice = none
+  match action {
+    :nudge(toward) => @tool = @tool.nudged(toward, @round.paper)
+    :swap_tool => @pick_up(if @tool.kind is :punch { :crease(:x) } else { :punch })
+    :fold(toward) => @fold(toward)
+    :punch => @punch()
+    :undo => @undo()
+  }
+}
+
+fn Game.pick_up(edit self, kind: Kind) {
+  if kind is :crease(_) and @round.folds_left() == 0 {
+    @notice = :refused(:no_folds_left)
+  } else {
+    @tool = @tool.changed_to(kind, @round.paper)
+  }
+}
+
+// Here and in `punch`, a key for a tool that isn't in hand only picks it up, so that no move is
+// made where the player can't see it coming.
+fn Game.fold(edit self, toward: Direction) {
+  if @tool.kind != :crease(toward.axis) { return @pick_up(:crease(toward.axis)) }
+  if not @play(:fold(Fold { toward, line: @tool.at.along(toward.axis) })) { return }
+  @tool = Tool.centered(if @round.folds_left() == 0 { :punch } else { @tool.kind }, @round.paper)
+}
+
+fn Game.punch(edit self) {
+  if @tool.kind is not :punch { return @pick_up(:punch) }
+  if @round.paper.stack_at(@tool.at).all(cell => @round.paper.has_hole(cell)) {
+    @notice = :already_punched
+  } else {
+    _ = @play(:punch(@tool.at))
+  }
+}
+
+// Returns false if the move was refused.
+fn Game.play(edit self, move: Move) -> Bool {
+  @round.play(move) catch refusal {
+    @notice = :refused(refusal)
+    return false
+  }
+
+  true
+}
+
+fn Game.undo(edit self) {
+  match @round.undo() {
+    some(move) => @tool = Tool.for_move(move, @round.paper)
+    none => @notice = :nothing_to_undo
+  }
+}

@@ -1,0 +1,66 @@
+import ./grid { Cell }
+import ./helpers { fold, punch }
+
+fn game_after(level: Level, actions: [Action]) -> Game {
+  var game = Game.new(level, 0)
+  for action in actions { game.act(action) }
+  game
+}
+
+test "the crease starts in the middle, stops short of the edge, and turns" {
+  expect game_after(1, []).tool == Tool { kind: :crease(:x), at: Cell { x: 3, y: 2 } }
+  expect game_after(1, [Action.nudge(:left); 9]).tool.at.x == 1
+  expect game_after(1, [Action.nudge(:right); 9]).tool.at.x == 5
+  expect game_after(1, [:nudge(:up), :nudge(:up), :fold(:down)]).round.paper.moves
+    == [fold(:down, 1)]
+}
+
+test "a key for a tool that isn't in hand only picks it up" {
+  game = game_after(1, [each(Action.punch, Action.fold(:up), Action.swap_tool)])
+  expect game.round.paper.moves.is_empty() and game.tool.kind != :crease(:x)
+}
+
+test "the last fold puts the punch in hand, and it can reach an overhang" {
+  left = Action.nudge(:left)
+  game = game_after(1, [left, left, :fold(:left), left, left, left, :punch])
+  expect game.round.paper.moves == [fold(:left, 1), punch(-4, 2)]
+}
+
+test "paper that's one cell wide is creased the other way" {
+  game = game_after(10, [:fold(:up), :fold(:up), :fold(:up), :fold(:up), :nudge(:down)])
+  expect game.round.folds_left() == 1 and game.tool.kind == :crease(:x)
+}
+
+test "the game says why nothing happened" {
+  expect game_after(1, [:fold(:left), :fold(:left)]).notice == :refused(:no_folds_left)
+  expect game_after(1, [:undo]).notice == :nothing_to_undo
+
+  twice = game_after(1, [:swap_tool, :punch, :punch])
+  expect twice.notice == :already_punched and twice.round.punches_left() == 1
+
+  thrice = game_after(1, [:swap_tool, :punch, :nudge(:up), :punch, :nudge(:up), :punch])
+  expect thrice.notice == :refused(:no_punches_left)
+}
+
+test "the tool never misses the paper, and undo takes back any move" (
+  level: Level,
+  actions: List<Action>,
+) {
+  var game = Game.new(level, 0)
+  for action in actions {
+    before = copy game
+    game.act(action)
+    expect game.notice != :refused(:misses_paper)
+    expect not game.round.paper.stack_at(game.tool.at).is_empty()
+
+    if game.round.paper.moves.size > before.round.paper.moves.size {
+      var undone = copy game
+      undone.act(:undo)
+      expect undone.round == before.round
+
+      // The tool is back where the move was made.
+      undone.act(action)
+      expect undone.round == game.round
+    }
+  }
+}
