@@ -6,6 +6,7 @@ import io
 import screen_io { ScreenIo }
 import terminal
 import extra/term_ui as ui
+import ./game { Game }
 import ./view
 
 // Fold the paper and punch it, so that it opens into the target pattern.
@@ -15,10 +16,12 @@ data Options is cli.Cli {}
 const time_to_stop = 5s
 
 // Takes over the terminal, runs the view until it ends, and then puts the terminal back.
-fn run_on_screen() -> ui.Ending {
-  var state = 0
+fn run_on_screen(edit state: Game) -> ui.Ending {
+  options = ui.Options { uses_mouse: false }
   (ending, received) = terminal.full_screen(time_to_stop, screen => with ScreenIo = screen.io() {
-    ui.run(edit state, (edit _draft, edit provider) => with ui.View = edit provider { view.show() })
+    ui.run(edit state, options, (edit draft, edit provider) => with ui.View = edit provider {
+      view.show(edit draft)
+    })
   })
 
   // If a signal stopped the program, it exits by that signal once main has returned.
@@ -28,7 +31,8 @@ fn run_on_screen() -> ui.Ending {
 
 fn main() -> u8 {
   _ = cli.read<Options>("fold-and-punch") catch e { return cli.report(e) }
-  ending = run_on_screen() catch e {
+  var state = Game.new(1, Random.bytes(8).load_le64(0))
+  ending = run_on_screen(edit state) catch e {
     return io.report(1, "fold-and-punch: can't use the terminal: {e}")
   }
 

@@ -1,0 +1,147 @@
+// The two boards: the player's paper on the left, and the target on the right.
+import extra/tui { Color, Frame, Style }
+import ./game { Game }
+import ./grid { Axis, Cell, Sheet }
+import ./paper { Paper }
+import ./picture { Face, Picture, Spot, Zoom }
+
+const target_color: Color = :numbered(153)
+const tool_color: Color = :numbered(19)
+const old_crease_color: Color = :numbered(241)
+
+const min_gap = 2  // The columns between the boards.
+const title_rows = 1
+
+// Four folds can make each of these counts, apart from 11 and 13 to 15.
+pub table layer_color(layers: Int) -> Color {
+  1    => :numbered(230)
+  2    => :numbered(222)
+  3    => :numbered(215)
+  4    => :numbered(209)
+  5    => :numbered(217)
+  6    => :numbered(211)
+  7    => :numbered(219)
+  8    => :numbered(177)
+  9    => :numbered(147)
+  10   => :numbered(117)
+  12   => :numbered(80)
+  else => :numbered(78)
+}
+
+pub fn draw(edit frame: Frame, game: Game) {
+  sheet = game.round.paper.sheet
+  fits = Zoom.all.last_where(zoom => {
+    (columns, rows) = room_needed(sheet, zoom)
+    columns <= frame.columns and rows <= frame.rows
+  })
+
+  zoom = fits else return frame.put(0, 0, "Enlarge the terminal to 80 by 24.", Style {})
+
+  (width, height) = board_size(sheet, zoom)
+  gap = max((frame.columns - 2 * width) / 3, min_gap)
+  top = title_rows + (frame.rows - title_rows - height + 1) / 2
+  left = Cell { x: (frame.columns - 2 * width - gap) / 2, y: top }
+  right = Cell { x: left.x + width + gap, y: left.y }
+
+  frame.put(right.x, right.y - 1, "Target", Style { bold: true })
+  target_picture(game, zoom).paint(edit frame, right)
+
+  frame.put(left.x, left.y - 1, "Paper", Style { bold: true })
+  frame.append(" numbers are layers", Style { dim: true })
+  draw_table(edit frame, sheet, zoom, left)
+  draw_paper(edit frame, game, zoom, left)
+}
+
+fn board_size(sheet: Sheet, zoom: Zoom) -> (Int, Int) {
+  (sheet.columns * zoom.columns + 1, sheet.rows * zoom.rows + 1)
+}
+
+fn room_needed(sheet: Sheet, zoom: Zoom) -> (Int, Int) {
+  (width, height) = board_size(sheet, zoom)
+  (2 * width + min_gap, height + title_rows)
+}
+
+// The target also shows where the tool and the earlier creases fall on the opened sheet.
+fn target_picture(game: Game, zoom: Zoom) -> Picture {
+  folded = game.round.paper
+  var picture = Picture(zoom, folded.sheet.cells().map(place => Face {
+    place,
+    paper: target_color,
+    spot: if game.round.puzzle.wants_hole(place) { :disc } else { none },
+  }))
+
+  trace_old_creases(edit picture, folded)
+
+  match game.tool.kind {
+    :punch => for cell in folded.stack_at(game.tool.at) { picture.outline(cell, tool_color) }
+    :crease(axis) => {
+      positions = folded.positions(axis)
+      crease = game.tool.at.along(axis)
+      for line in 1..positions.size {
+        if (positions[line - 1] < crease) != (positions[line] < crease) {
+          picture.trace_line(axis, line, :solid, tool_color)
+        }
+      }
+    }
+  }
+
+  picture
+}
+
+fn trace_old_creases(edit picture: Picture, folded: Paper) {
+  for axis in Axis.all {
+    positions = folded.positions(axis)
+    for line in 1..positions.size {
+      if positions[line - 1] == positions[line] {
+        picture.trace_line(axis, line, :dashed, old_crease_color)
+      }
+    }
+  }
+}
+
+// Dots show the room that the flat sheet takes.
+fn draw_table(edit frame: Frame, sheet: Sheet, zoom: Zoom, origin: Cell) {
+  for y in 0..=sheet.rows {
+    for x in 0..=sheet.columns {
+      frame.put(origin.x + x * zoom.columns, origin.y + y * zoom.rows, "·", Style { dim: true })
+    }
+  }
+}
+
+fn draw_paper(edit frame: Frame, game: Game, zoom: Zoom, origin: Cell) {
+  folded = game.round.paper
+  var picture = Picture(zoom, stack_faces(folded))
+  match game.tool.kind {
+    :punch => picture.outline(game.tool.at, tool_color)
+    :crease(axis) => picture.trace_line(axis, game.tool.at.along(axis), :solid, tool_color)
+  }
+
+  picture.paint(edit frame, Cell {
+    x: origin.x + slide(folded, :x) * zoom.columns,
+    y: origin.y + slide(folded, :y) * zoom.rows,
+  })
+}
+
+// Returns how many cells the paper is slid to keep it on its board. It moves only when a flap
+// would overhang the board, and no further than it has to.
+fn slide(folded: Paper, axis: Axis) -> Int {
+  var cells = 0
+  for count in 1..=folded.moves.size {
+    (low, high) = folded.rewound(count).extent(axis)
+    cells = cells.clamp(-low, folded.sheet.length(axis) - high)
+  }
+
+  cells
+}
+
+// The thickest stacks come first, so that a grid line takes the color of its thinner side.
+fn stack_faces(folded: Paper) -> List<Face> {
+  by_place = folded.sheet.cells().group_by(cell => folded.place_of(cell))
+  stacks = by_place.map((place, layers) => (place, copy layers))
+  stacks.sorted_by(stack => -stack.1.size).map(((place, layers)) => {
+    holes = layers.count(cell => folded.has_hole(cell))
+    spot: Spot? = if holes == layers.size { :disc } else if holes > 0 { :ring } else { none }
+    label = if layers.size > 1 and spot is none { "{layers.size}" } else { "" }
+    Face { place, paper: layer_color(layers.size), spot, label }
+  })
+}
