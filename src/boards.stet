@@ -4,6 +4,7 @@ import ./game { Game }
 import ./grid { Axis, Cell, Sheet }
 import ./paper { Paper }
 import ./picture { Face, Picture, Spot, Zoom }
+import ./round { Mark, Round }
 
 const target_color: Color = :numbered(153)
 const tool_color: Color = :numbered(19)
@@ -28,6 +29,13 @@ pub table layer_color(layers: Int) -> Color {
   else => :numbered(78)
 }
 
+pub table mark_look(mark: Mark) -> (Color?, Spot?, Str) {
+  :blank    => (none, none, "")
+  :matching => (:numbered(114), :disc, "✓")
+  :extra    => (:numbered(203), :disc, "✗")
+  :missing  => (:numbered(220), :ring, "?")
+}
+
 pub fn draw(edit frame: Frame, game: Game) {
   sheet = game.round.paper.sheet
   fits = Zoom.all.last_where(zoom => {
@@ -47,9 +55,13 @@ pub fn draw(edit frame: Frame, game: Game) {
   target_picture(game, zoom).paint(edit frame, right)
 
   frame.put(left.x, left.y - 1, "Paper", Style { bold: true })
-  frame.append(" numbers are layers", Style { dim: true })
+  if game.stage is not :open { frame.append(" numbers are layers", Style { dim: true }) }
   draw_table(edit frame, sheet, zoom, left)
-  draw_paper(edit frame, game, zoom, left)
+  if game.stage is :open {
+    marked_picture(game.round, zoom).paint(edit frame, left)
+  } else {
+    draw_paper(edit frame, game, zoom, left)
+  }
 }
 
 fn board_size(sheet: Sheet, zoom: Zoom) -> (Int, Int) {
@@ -71,6 +83,7 @@ fn target_picture(game: Game, zoom: Zoom) -> Picture {
   }))
 
   trace_old_creases(edit picture, folded)
+  if game.stage is not :working { return picture }
 
   match game.tool.kind {
     :punch => for cell in folded.stack_at(game.tool.at) { picture.outline(cell, tool_color) }
@@ -85,6 +98,16 @@ fn target_picture(game: Game, zoom: Zoom) -> Picture {
     }
   }
 
+  picture
+}
+
+fn marked_picture(attempt: Round, zoom: Zoom) -> Picture {
+  var picture = Picture(zoom, attempt.paper.sheet.cells().map(place => {
+    (fill, spot, label) = mark_look(attempt.mark(place))
+    Face { place, paper: layer_color(1), fill, spot, label }
+  }))
+
+  trace_old_creases(edit picture, attempt.paper)
   picture
 }
 
@@ -109,9 +132,10 @@ fn draw_table(edit frame: Frame, sheet: Sheet, zoom: Zoom, origin: Cell) {
 }
 
 fn draw_paper(edit frame: Frame, game: Game, zoom: Zoom, origin: Cell) {
-  folded = game.round.paper
-  var picture = Picture(zoom, stack_faces(folded))
+  folded = game.shape()
+  var picture = Picture(zoom, stack_faces(folded, game.round.paper))
   match game.tool.kind {
+    _ if game.stage is not :working => {}
     :punch => picture.outline(game.tool.at, tool_color)
     :crease(axis) => picture.trace_line(axis, game.tool.at.along(axis), :solid, tool_color)
   }
@@ -134,12 +158,13 @@ fn slide(folded: Paper, axis: Axis) -> Int {
   cells
 }
 
+// Returns the stacks of `folded`, with the holes of `punched`.
 // The thickest stacks come first, so that a grid line takes the color of its thinner side.
-fn stack_faces(folded: Paper) -> List<Face> {
+fn stack_faces(folded: Paper, punched: Paper) -> List<Face> {
   by_place = folded.sheet.cells().group_by(cell => folded.place_of(cell))
   stacks = by_place.map((place, layers) => (place, copy layers))
   stacks.sorted_by(stack => -stack.1.size).map(((place, layers)) => {
-    holes = layers.count(cell => folded.has_hole(cell))
+    holes = layers.count(cell => punched.has_hole(cell))
     spot: Spot? = if holes == layers.size { :disc } else if holes > 0 { :ring } else { none }
     label = if layers.size > 1 and spot is none { "{layers.size}" } else { "" }
     Face { place, paper: layer_color(layers.size), spot, label }

@@ -1,7 +1,8 @@
 // The state of the game, and what the player can do to it. It knows nothing of keys or the screen.
 import random { Rng }
 import ./grid { Direction, Fold, Move }
-import ./levels { Level, deal }
+import ./levels { Level, deal, last_level }
+import ./paper { Paper }
 import ./round { Refusal, Round }
 import ./tool { Kind, Tool }
 
@@ -10,10 +11,25 @@ pub type Game {
   pub readonly level: Level,
   pub readonly round: Round,
   pub readonly tool: Tool,
+  pub readonly stage: Stage = :working,
   pub readonly notice: Notice? = none,
 }
 
-pub type Action = nudge(Direction) | swap_tool | fold(Direction) | punch | undo
+// Opening doesn't change the round, so the paper can be folded up again. While it's under way,
+// the paper has the shape that it had after this many moves.
+pub type Stage = working | opening(moves: Size) | open
+
+pub type Action =
+  | nudge(Direction)
+  | swap_tool
+  | fold(Direction)
+  | punch
+  | open
+  | undo
+  | next_puzzle
+  | change_level(Change)
+
+pub type Change = easier | harder
 
 // What the game has to say about the last action.
 pub type Notice = refused(Refusal) | already_punched | nothing_to_undo
@@ -25,16 +41,34 @@ fn Game.dealt(level: Level, take rng: Rng) -> Game {
   Game { rng, level, round: fresh, tool: Tool.centered(:crease(:x), fresh.paper) }
 }
 
+// Returns the paper, folded as far as it is on the screen.
+pub fn Game.shape(self) -> Paper {
+  match @stage {
+    :working => @round.paper
+    :opening(moves) => @round.paper.rewound(moves)
+    :open => @round.paper.rewound(0)
+  }
+}
+
+pub fn Game.is_solved(self) -> Bool { @stage is :open and @round.is_won() }
+
 pub fn Game.act(edit self, action: Action) {
   @notice = none
   match action {
+    :open => @open_one_fold()
+    :undo => @undo()
+    :next_puzzle => @deal_at(if @is_solved() { min(@level + 1, last_level) } else { @level })
+    :change_level(:easier) => if @level > 1 { @deal_at(@level - 1) }
+    :change_level(:harder) => if @level < last_level { @deal_at(@level + 1) }
+    _ if @stage is not :working => {}
     :nudge(toward) => @tool = @tool.nudged(toward, @round.paper)
     :swap_tool => @pick_up(if @tool.kind is :punch { :crease(:x) } else { :punch })
     :fold(toward) => @fold(toward)
     :punch => @punch()
-    :undo => @undo()
   }
 }
+
+fn Game.deal_at(edit self, level: Level) { self = Game.dealt(level, @rng) }
 
 fn Game.pick_up(edit self, kind: Kind) {
   if kind is :crease(_) and @round.folds_left() == 0 {
@@ -71,7 +105,22 @@ fn Game.play(edit self, move: Move) -> Bool {
   true
 }
 
+fn Game.open_one_fold(edit self) {
+  folded = @shape()
+  last_fold = folded.moves.find_last_where(move => move is :fold(_))
+  @stage = if last_fold is some(index) and folded.fold_count() > 1 {
+    :opening(index)
+  } else {
+    :open
+  }
+}
+
 fn Game.undo(edit self) {
+  if @stage is not :working {
+    @stage = :working
+    return
+  }
+
   match @round.undo() {
     some(move) => @tool = Tool.for_move(move, @round.paper)
     none => @notice = :nothing_to_undo

@@ -64,3 +64,34 @@ test "the tool never misses the paper, and undo takes back any move" (
     }
   }
 }
+
+test "opening undoes one fold at a time, last first, and undo folds it all up again" {
+  var game = game_after(6, [:fold(:left), :punch, :punch, :fold(:up), :fold(:up), :fold(:up)])
+  before = copy game
+  for folds in [2, 1, 0] {
+    expect game.stage is not :open
+    game.act(:open)
+    expect game.shape().fold_count() == folds
+  }
+
+  expect game.stage is :open
+  game.act(:undo)
+  expect game.stage is :working and game.round == before.round and game.tool == before.tool
+}
+
+test "opened paper can't be folded or punched" {
+  game = game_after(2, [:open, each(Action.fold(:left), Action.punch), :punch])
+  expect game.round.paper.moves.is_empty()
+}
+
+test "a new puzzle is at the same level unless the last was solved" {
+  game = game_after(4, [:fold(:left), :open, :next_puzzle])
+  expect game.level == 4 and game.stage is :working and game.round.paper.moves.is_empty()
+  expect game.round.puzzle != game_after(4, []).round.puzzle
+}
+
+test "the level can be changed, from the first to the last" {
+  expect game_after(4, [:change_level(:easier)]).level == 3
+  expect game_after(1, [:change_level(:easier)]).level == 1
+  expect game_after(1, [Action.change_level(:harder); 20]).level == last_level
+}

@@ -4,6 +4,10 @@ import extra/tui { Key, Run, Style }
 import ./boards
 import ./game { Action, Game, Notice }
 import ./levels { last_level, plan_for }
+import ./round { Mark }
+import ./tool { Kind }
+
+const time_between_folds = 700ms
 
 const keys: List<(Key, Action)> = [
   (:left, :nudge(:left)),
@@ -16,6 +20,10 @@ const keys: List<(Key, Action)> = [
   (:char('s'), :fold(:down)),
   (:tab, :swap_tool),
   (:char(' '), :punch),
+  (:enter, :open),
+  (:char('n'), :next_puzzle),
+  (:char('['), :change_level(:easier)),
+  (:char(']'), :change_level(:harder)),
   (:char('u'), :undo),
   (:backspace, :undo),
 ]
@@ -26,12 +34,15 @@ pub fn show(edit state: Game) {
   }
 
   if ui.is_pressed(:char('q')) { ui.quit() }
+  if state.stage is :opening(moves) and ui.after("open {moves}", time_between_folds) {
+    state.act(:open)
+  }
 
   centered_row(header(state))
   ui.canvas((edit frame) => boards.draw(edit frame, state))
-  centered_row([message(state)])
+  centered_row(message(state))
   centered_row(key_help(move_keys(state)))
-  centered_row(key_help([("u", "undo"), ("q", "quit")]))
+  centered_row(key_help(game_keys(state)))
 }
 
 fn centered_row(take runs: List<Run>) { ui.styled_text(runs, wraps: false, align: :center) }
@@ -53,11 +64,37 @@ fn tokens(left: Size, limit: Size, unused: Str, used: Str) -> Text {
   unused.repeat(left) + used.repeat(limit - left)
 }
 
-fn message(state: Game) -> Run {
-  match state.notice {
-    some(notice) => Run { text: notice_text(notice), style: Style { color: :yellow } }
-    none => Run { text: plan_for(state.level).trick.advice }
+fn message(state: Game) -> List<Run> {
+  if state.notice is some(notice) {
+    return [Run { text: notice_text(notice), style: Style { color: :yellow } }]
   }
+
+  match state.stage {
+    :working if state.round.punches_left() == 0 => [Run { text: "Press Enter to open the paper." }]
+    :working => [Run { text: plan_for(state.level).trick.advice }]
+    :opening(_) => [Run { text: "Opening the paper" }]
+    :open => verdict(state)
+  }
+}
+
+fn verdict(state: Game) -> List<Run> {
+  var runs: List<Run> = [
+    if state.is_solved() {
+      text = if state.level == last_level { "Solved, at the hardest level!" } else { "Solved!" }
+      Run { text, style: Style { color: :green, bold: true } }
+    } else {
+      Run { text: "Not yet.", style: Style { bold: true } }
+    },
+  ]
+
+  marks = state.round.paper.sheet.cells().map(cell => state.round.mark(cell))
+  for kind in [Mark.matching, Mark.extra, Mark.missing] {
+    (fill, _, label) = boards.mark_look(kind)
+    runs.push(Run { text: "   {label}", style: Style { color: fill else :usual, bold: true } })
+    runs.push(Run { text: " {marks.count(mark => mark == kind)} {kind.name}" })
+  }
+
+  runs
 }
 
 fn notice_text(notice: Notice) -> Text {
@@ -71,7 +108,23 @@ fn notice_text(notice: Notice) -> Text {
 }
 
 fn move_keys(state: Game) -> List<(Str, Str)> {
-  match state.tool.kind {
+  if state.is_solved() {
+    return [("n", if state.level < last_level { "next level" } else { "play another" })]
+  }
+
+  if state.stage is :open { return [("u", "fold it up again")] }
+  if state.stage is :opening(_) { return [("Enter", "hurry")] }
+
+  tool_keys(state.tool.kind) + [("Enter", "open")]
+}
+
+fn game_keys(state: Game) -> List<(Str, Str)> {
+  if state.is_solved() { return [("u", "undo"), ("[ ]", "level"), ("q", "quit")] }
+  [("u", "undo"), ("n", "new puzzle"), ("[ ]", "level"), ("q", "quit")]
+}
+
+fn tool_keys(kind: Kind) -> List<(Str, Str)> {
+  match kind {
     :crease(:x) => [("←→", "move"), ("↑↓", "turn"), ("a d", "fold left, right"), ("Tab", "punch")]
     :crease(:y) => [("↑↓", "move"), ("←→", "turn"), ("w s", "fold up, down"), ("Tab", "punch")]
     :punch => [("←↑↓→", "move"), ("Space", "punch"), ("Tab", "crease")]

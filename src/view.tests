@@ -1,5 +1,6 @@
 // A Session runs the view with no terminal.
 import extra/tui { Color, Frame }
+import ./grid { Direction, Move }
 import ./helpers { pattern }
 import ./levels { Level }
 
@@ -17,6 +18,53 @@ fn Player.new(level: Level, seed: u64 = 0, size: (Int, Int) = (80, 24)) -> Playe
 fn Player.press(edit self, typed: Str) -> Frame {
   @session.send_keys(typed)
   @session.render((edit provider) => with ui.View = edit provider { show(edit @state) })
+}
+
+fn Player.wait(edit self, time: Duration) -> Frame {
+  for _ in 0..time.ms() / 25 {
+    @session.advance(25ms)
+    _ = @press("")
+  }
+
+  @press("")
+}
+
+table arrow(toward: Direction) -> Str {
+  :left  => left
+  :right => right
+  :up    => up
+  :down  => down
+}
+
+// Steers the tool along one axis, with no more presses than the widest sheet needs.
+fn Player.steer(edit self, axis: grid.Axis, to: Int) {
+  for _ in 0..9 {
+    at = @state.tool.at.along(axis)
+    if at != to {
+      _ = @press(arrow(if at < to { axis.forward } else { axis.backward }))
+    }
+  }
+}
+
+fn Player.make(edit self, move: Move) {
+  if (move is :punch(_)) != (@state.tool.kind is :punch) { _ = @press("\t") }
+  match move {
+    :fold(fold) => {
+      _ = @press(arrow(fold.toward))
+      @steer(fold.toward.axis, fold.line)
+      _ = @press(match fold.toward {
+        :left => "a"
+        :right => "d"
+        :up => "w"
+        :down => "s"
+      })
+    }
+    :punch(place) => {
+      @steer(:x, place.x)
+      @steer(:y, place.y)
+      _ = @press(" ")
+    }
+  }
 }
 
 // The screen is narrow, so that each cell has one row.
@@ -100,4 +148,33 @@ test "a screen of any size can be drawn" (level: Level, columns: u8, rows: u8) {
   var player = Player(level, size: (Int(columns), Int(rows % 64)))
   text = player.press("a").text()
   if columns >= 40 and rows % 64 >= 5 { expect text.contains("Target") or text.contains("Enlarge") }
+}
+
+test "one key opens the paper a fold at a time, and then marks it" {
+  var player = Player(2, size: (72, 24))
+  expect cells_shown(player.press("aww ")) == "444/4●4/444"
+  _ = player.press("\r")
+  expect cells_shown(player.wait(500ms)) == "222/2●2/222/222/2●2/222"
+  expect player.wait(2s).text().contains("matching")
+}
+
+test "the marks tell matching, extra and missing holes apart" {
+  var player = Player(1, size: (72, 24))
+  expect pattern(player.state.round.puzzle.solution) == ".o..o./....../..oo../......"
+  _ = player.press("a{right} {down} \r")
+  frame = player.wait(1s)
+  expect cells_shown(frame) == ".?○..?○./....../..✓●✓●../..✗●✗●.."
+  expect frame.text().contains("Not yet.   ✓ 2 matching   ✗ 2 extra   ? 2 missing")
+}
+
+test "every level can be won from the keyboard, and leads to the next" {
+  level = each(1..=last_level)
+  var player = Player(level, seed: each(1, 2))
+  for move in copy player.state.round.puzzle.solution.moves { player.make(move) }
+  expect not player.press("").text().contains("Solved")
+
+  _ = player.press("\r\r\r\r")
+  text = player.wait(500ms).text()
+  expect text.contains("Solved") and text.contains("0 extra") and text.contains("0 missing")
+  expect player.press("n").text().contains("Level {min(level + 1, 12)} of 12")
 }
