@@ -3,8 +3,9 @@ import extra/tui { Color, Frame, Style }
 import ./game { Game }
 import ./grid { Axis, Cell, Sheet }
 import ./paper { Paper }
-import ./picture { Face, Picture, Spot, Zoom }
+import ./picture { Face, Picture, Spot, Zoom, scaled }
 import ./round { Mark, Round }
+import ./swing { Swing }
 
 const target_color: Color = :numbered(153)
 const tool_color: Color = :numbered(19)
@@ -55,9 +56,11 @@ pub fn draw(edit frame: Frame, game: Game) {
   target_picture(game, zoom).paint(edit frame, right)
 
   frame.put(left.x, left.y - 1, "Paper", Style { bold: true })
-  if game.stage is not :open { frame.append(" numbers are layers", Style { dim: true }) }
+  if not game.shows_marks() { frame.append(" numbers are layers", Style { dim: true }) }
   draw_table(edit frame, sheet, zoom, left)
-  if game.stage is :open {
+  if game.swing is some(flap) {
+    draw_swing(edit frame, flap, game.round.paper, zoom, left)
+  } else if game.shows_marks() {
     marked_picture(game.round, zoom).paint(edit frame, left)
   } else {
     draw_paper(edit frame, game, zoom, left)
@@ -140,10 +143,27 @@ fn draw_paper(edit frame: Frame, game: Game, zoom: Zoom, origin: Cell) {
     :crease(axis) => picture.trace_line(axis, game.tool.at.along(axis), :solid, tool_color)
   }
 
-  picture.paint(edit frame, Cell {
+  picture.paint(edit frame, slid_origin(origin, folded, zoom))
+}
+
+fn draw_swing(edit frame: Frame, flap: Swing, punched: Paper, zoom: Zoom, origin: Cell) {
+  var folded = copy flap.unfolded
+  folded.play(:fold(flap.fold)) catch _ { panic("a swing shows a fold that was made") }
+  (from, to) = (slid_origin(origin, flap.unfolded, zoom), slid_origin(origin, folded, zoom))
+  progress = flap.progress()
+
+  picture = Picture(zoom, stack_faces(flap.unfolded, punched))
+  picture.with_flap_lifted(flap.fold, progress).paint(edit frame, Cell {
+    x: from.x + scaled(to.x - from.x, progress),
+    y: from.y + scaled(to.y - from.y, progress),
+  })
+}
+
+fn slid_origin(origin: Cell, folded: Paper, zoom: Zoom) -> Cell {
+  Cell {
     x: origin.x + slide(folded, :x) * zoom.columns,
     y: origin.y + slide(folded, :y) * zoom.rows,
-  })
+  }
 }
 
 // Returns how many cells the paper is slid to keep it on its board. It moves only when a flap

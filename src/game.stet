@@ -4,6 +4,7 @@ import ./grid { Direction, Fold, Move }
 import ./levels { Level, deal, last_level }
 import ./paper { Paper }
 import ./round { Refusal, Round }
+import ./swing { Swing }
 import ./tool { Kind, Tool }
 
 pub type Game {
@@ -12,6 +13,7 @@ pub type Game {
   pub readonly round: Round,
   pub readonly tool: Tool,
   pub readonly stage: Stage = :working,
+  pub readonly swing: Swing? = none,
   pub readonly notice: Notice? = none,
 }
 
@@ -50,10 +52,19 @@ pub fn Game.shape(self) -> Paper {
   }
 }
 
-pub fn Game.is_solved(self) -> Bool { @stage is :open and @round.is_won() }
+pub fn Game.is_solved(self) -> Bool { @shows_marks() and @round.is_won() }
 
+// The marks wait for the last flap to land.
+pub fn Game.shows_marks(self) -> Bool { @stage is :open and @swing is none }
+
+pub fn Game.advance_swing(edit self) {
+  if @swing is some(flap) { @swing = flap.advanced() }
+}
+
+// An action lands any flap that's in the air, so the player never has to wait for one.
 pub fn Game.act(edit self, action: Action) {
   @notice = none
+  @swing = none
   match action {
     :open => @open_one_fold()
     :undo => @undo()
@@ -83,6 +94,7 @@ fn Game.pick_up(edit self, kind: Kind) {
 fn Game.fold(edit self, toward: Direction) {
   if @tool.kind != :crease(toward.axis) { return @pick_up(:crease(toward.axis)) }
   if not @play(:fold(Fold { toward, line: @tool.at.along(toward.axis) })) { return }
+  @swing = Swing.of_last_fold(@round.paper, is_opening: false)
   @tool = Tool.centered(if @round.folds_left() == 0 { :punch } else { @tool.kind }, @round.paper)
 }
 
@@ -106,10 +118,9 @@ fn Game.play(edit self, move: Move) -> Bool {
 }
 
 fn Game.open_one_fold(edit self) {
-  folded = @shape()
-  last_fold = folded.moves.find_last_where(move => move is :fold(_))
-  @stage = if last_fold is some(index) and folded.fold_count() > 1 {
-    :opening(index)
+  @swing = Swing.of_last_fold(@shape(), is_opening: true)
+  @stage = if @swing is some(flap) and flap.unfolded.fold_count() > 0 {
+    :opening(flap.unfolded.moves.size)
   } else {
     :open
   }
@@ -119,6 +130,10 @@ fn Game.undo(edit self) {
   if @stage is not :working {
     @stage = :working
     return
+  }
+
+  if @round.paper.moves.last() is some(:fold(_)) {
+    @swing = Swing.of_last_fold(@round.paper, is_opening: true)
   }
 
   match @round.undo() {

@@ -1,7 +1,7 @@
 // Gridded paper, drawn in characters. A picture has the table's coordinates times its zoom, so it
 // can extend in any direction.
 import extra/tui { Color, Frame, Style }
-import ./grid { Axis, Cell }
+import ./grid { Axis, Cell, Fold }
 
 // A cell's size in characters, including one grid line, and how a hole looks at that size.
 pub table Zoom | columns: Int | rows: Int | disc: Str             | ring: Str {
@@ -102,6 +102,27 @@ pub fn Picture.outline(edit self, place: Cell, color: Color) {
   @write(left, top, "┏{edge}┓", color)
   for y in 1..@zoom.rows { @write(left, top + y, sides, color) }
   @write(left, top + @zoom.rows, "┗{edge}┛", color)
+}
+
+// Returns the picture with a fold's flap partly over, where `progress` goes from 0 to 1. Seen from
+// above, the flap narrows toward the crease, and then widens on the other side.
+pub fn Picture.with_flap_lifted(self, fold: Fold, progress: F64) -> Picture {
+  axis = fold.toward.axis
+  crease = fold.line * @zoom.along(axis)
+  var glyphs = copy @glyphs
+  glyphs.retain((at, _) => (at.along(axis) - crease) * fold.toward.step >= 0)
+  for at, glyph in @glyphs {
+    distance = at.along(axis) - crease
+    if distance * fold.toward.step < 0 {
+      glyphs[at.moved_to(axis, crease + scaled(distance, 1.0 - 2.0 * progress))] = glyph
+    }
+  }
+
+  Picture { zoom: @zoom, glyphs }
+}
+
+pub fn scaled(length: Int, factor: F64) -> Int {
+  (F64(length) * factor).round().to_int() else panic("a length on the screen is small")
 }
 
 // Paints the picture with the table's origin at this column and row of the frame.

@@ -7,7 +7,8 @@ import ./levels { last_level, plan_for }
 import ./round { Mark }
 import ./tool { Kind }
 
-const time_between_folds = 700ms
+const time_between_frames = 25ms
+const time_between_folds = 400ms
 
 const keys: List<(Key, Action)> = [
   (:left, :nudge(:left)),
@@ -34,7 +35,9 @@ pub fn show(edit state: Game) {
   }
 
   if ui.is_pressed(:char('q')) { ui.quit() }
-  if state.stage is :opening(moves) and ui.after("open {moves}", time_between_folds) {
+  if state.swing is not none {
+    if ui.every("swing", time_between_frames) { state.advance_swing() }
+  } else if state.stage is :opening(moves) and ui.after("open {moves}", time_between_folds) {
     state.act(:open)
   }
 
@@ -72,8 +75,8 @@ fn message(state: Game) -> List<Run> {
   match state.stage {
     :working if state.round.punches_left() == 0 => [Run { text: "Press Enter to open the paper." }]
     :working => [Run { text: plan_for(state.level).trick.advice }]
-    :opening(_) => [Run { text: "Opening the paper" }]
-    :open => verdict(state)
+    :open if state.shows_marks() => verdict(state)
+    :opening(_) | :open => [Run { text: "Opening the paper" }]
   }
 }
 
@@ -108,18 +111,19 @@ fn notice_text(notice: Notice) -> Text {
 }
 
 fn move_keys(state: Game) -> List<(Str, Str)> {
+  if state.stage is not :working and not state.shows_marks() { return [("Enter", "hurry")] }
   if state.is_solved() {
     return [("n", if state.level < last_level { "next level" } else { "play another" })]
   }
 
   if state.stage is :open { return [("u", "fold it up again")] }
-  if state.stage is :opening(_) { return [("Enter", "hurry")] }
 
   tool_keys(state.tool.kind) + [("Enter", "open")]
 }
 
 fn game_keys(state: Game) -> List<(Str, Str)> {
   if state.is_solved() { return [("u", "undo"), ("[ ]", "level"), ("q", "quit")] }
+
   [("u", "undo"), ("n", "new puzzle"), ("[ ]", "level"), ("q", "quit")]
 }
 

@@ -67,10 +67,11 @@ fn Player.make(edit self, move: Move) {
   }
 }
 
-// The screen is narrow, so that each cell has one row.
+// Waits for any flap to land. The screen is narrow, so that each cell has one row.
 fn screen_after(level: Level, typed: Str) -> Frame {
   var player = Player(level, size: (72, 24))
-  player.press(typed)
+  _ = player.press(typed)
+  player.wait(400ms)
 }
 
 // Returns the cells of one board, which are at the left or the right of the screen. A blank cell is
@@ -177,4 +178,38 @@ test "every level can be won from the keyboard, and leads to the next" {
   text = player.wait(500ms).text()
   expect text.contains("Solved") and text.contains("0 extra") and text.contains("0 missing")
   expect player.press("n").text().contains("Level {min(level + 1, 12)} of 12")
+}
+
+// Returns how many columns the paper takes on the screen.
+fn paper_width(frame: Frame) -> Int {
+  row = frame.text().lines().first_where(line => line.contains("┼")) else panic("there's no paper")
+  row.char_list()[..frame.columns / 2].count(char => char is '┼' | '─' | '┃')
+}
+
+test "a flap swings over and back, and then nothing is left running" {
+  var player = Player(1, size: (72, 24))
+  flat = paper_width(player.press(""))
+  _ = player.press("a")
+  in_the_air = paper_width(player.wait(75ms))
+  folded = paper_width(player.wait(1s))
+  expect folded < in_the_air < flat
+
+  expect paper_width(player.press("u")) == folded
+  expect paper_width(player.wait(1s)) == flat
+  expect player.session.next_timeout() is none
+}
+
+test "no keys or waits disturb the target" (level: Level, choices: List<u8>) {
+  var player = Player(level, size: (80, 24))
+  _ = player.press("")
+  for choice in choices.first_items(30) {
+    events = player.session.active_events()
+    player.session.send_event(events[choice % events.size])
+    frame = player.wait(25ms * (choice % 4))
+    expect frame.text().contains("Target")
+    if player.state.level >= 3 {
+      target = pattern(player.state.round.puzzle.solution)
+      expect cells_shown(frame, is_target: true) == target.replace("o", "●")
+    }
+  }
 }
