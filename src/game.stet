@@ -1,6 +1,7 @@
 // The state of the game, and what the player can do to it. It knows nothing of keys or the screen.
 import random { Rng }
 import ./grid { Direction, Fold, Move }
+import ./hint { Hint, hint_for }
 import ./levels { Level, deal, last_level }
 import ./paper { Paper }
 import ./round { Refusal, Round }
@@ -28,13 +29,14 @@ pub type Action =
   | punch
   | open
   | undo
+  | hint
   | next_puzzle
   | change_level(Change)
 
 pub type Change = easier | harder
 
 // What the game has to say about the last action.
-pub type Notice = refused(Refusal) | already_punched | nothing_to_undo
+pub type Notice = refused(Refusal) | already_punched | nothing_to_undo | hint(Hint)
 
 pub fn Game.new(level: Level, seed: u64) -> Game { Game.dealt(level, random.new(seed)) }
 
@@ -68,6 +70,7 @@ pub fn Game.act(edit self, action: Action) {
   match action {
     :open => @open_one_fold()
     :undo => @undo()
+    :hint => if not @is_solved() { @give_hint() }
     :next_puzzle => @deal_at(if @is_solved() { min(@level + 1, last_level) } else { @level })
     :change_level(:easier) => if @level > 1 { @deal_at(@level - 1) }
     :change_level(:harder) => if @level < last_level { @deal_at(@level + 1) }
@@ -140,4 +143,12 @@ fn Game.undo(edit self) {
     some(move) => @tool = Tool.for_move(move, @round.paper)
     none => @notice = :nothing_to_undo
   }
+}
+
+// A hint puts the tool in place, and leaves the move to the player.
+fn Game.give_hint(edit self) {
+  advice = hint_for(@round)
+  @stage = :working
+  @notice = :hint(advice)
+  if advice is :make(move) { @tool = Tool.for_move(move, @round.paper) }
 }

@@ -95,3 +95,35 @@ test "the level can be changed, from the first to the last" {
   expect game_after(1, [:change_level(:easier)]).level == 1
   expect game_after(1, [Action.change_level(:harder); 20]).level == last_level
 }
+
+// The actions that stay within one puzzle.
+type Fumble = nudge(Direction) | fold(Direction) | punch
+
+test "hints lead to a win from any position" (level: Level, seed: u32, fumbles: List<Fumble>) {
+  var game = Game.new(level, seed)
+  for fumble in fumbles {
+    game.act(match fumble {
+      :nudge(toward) => :nudge(toward)
+      :fold(toward) => :fold(toward)
+      :punch => :punch
+    })
+  }
+
+  // At most one hint says to undo, and the rest each give a move.
+  dealt = copy game.round.puzzle
+  for step in 0..=dealt.fold_limit() + dealt.punch_limit() {
+    game.act(:hint)
+    some(:hint(advice)) = copy game.notice else panic("there's no hint")
+    match advice {
+      :make(:fold(crease)) => game.act(:fold(crease.toward))
+      :make(:punch(_)) => game.act(:punch)
+      :open => break
+      :undo(moves) => {
+        expect step == 0
+        for _ in 0..moves { game.act(:undo) }
+      }
+    }
+  }
+
+  expect game.round.is_won()
+}

@@ -3,6 +3,7 @@ import extra/term_ui as ui
 import extra/tui { Key, Run, Style }
 import ./boards
 import ./game { Action, Game, Notice }
+import ./grid { Direction }
 import ./levels { last_level, plan_for }
 import ./round { Mark }
 import ./tool { Kind }
@@ -15,19 +16,27 @@ const keys: List<(Key, Action)> = [
   (:right, :nudge(:right)),
   (:up, :nudge(:up)),
   (:down, :nudge(:down)),
-  (:char('a'), :fold(:left)),
-  (:char('d'), :fold(:right)),
-  (:char('w'), :fold(:up)),
-  (:char('s'), :fold(:down)),
+  (:char(fold_key(:left)), :fold(:left)),
+  (:char(fold_key(:right)), :fold(:right)),
+  (:char(fold_key(:up)), :fold(:up)),
+  (:char(fold_key(:down)), :fold(:down)),
   (:tab, :swap_tool),
   (:char(' '), :punch),
   (:enter, :open),
+  (:char('h'), :hint),
   (:char('n'), :next_puzzle),
   (:char('['), :change_level(:easier)),
   (:char(']'), :change_level(:harder)),
   (:char('u'), :undo),
   (:backspace, :undo),
 ]
+
+table fold_key(toward: Direction) -> Char {
+  :left  => 'a'
+  :right => 'd'
+  :up    => 'w'
+  :down  => 's'
+}
 
 pub fn show(edit state: Game) {
   for (key, action) in keys {
@@ -107,6 +116,12 @@ fn notice_text(notice: Notice) -> Text {
     :refused(:misses_paper) => "That would miss the paper."
     :already_punched => "There's already a hole right through there."
     :nothing_to_undo => "There's nothing to undo."
+    :hint(:make(:fold(fold))) =>
+      "Hint: press {fold_key(fold.toward)} to fold {fold.toward.name} on this line."
+    :hint(:make(:punch(_))) => "Hint: press Space to punch here."
+    :hint(:open) => "Hint: press Enter to open the paper."
+    :hint(:undo(moves)) =>
+      "Hint: there's no way to win from here. Undo {moves.with_noun("move", "moves")}."
   }
 }
 
@@ -124,7 +139,7 @@ fn move_keys(state: Game) -> List<(Str, Str)> {
 fn game_keys(state: Game) -> List<(Str, Str)> {
   if state.is_solved() { return [("u", "undo"), ("[ ]", "level"), ("q", "quit")] }
 
-  [("u", "undo"), ("n", "new puzzle"), ("[ ]", "level"), ("q", "quit")]
+  [("u", "undo"), ("h", "hint"), ("n", "new puzzle"), ("[ ]", "level"), ("q", "quit")]
 }
 
 fn tool_keys(kind: Kind) -> List<(Str, Str)> {

@@ -1,6 +1,6 @@
 // A Session runs the view with no terminal.
 import extra/tui { Color, Frame }
-import ./grid { Direction, Move }
+import ./grid { Move }
 import ./helpers { pattern }
 import ./levels { Level }
 
@@ -212,4 +212,11 @@ test "no keys or waits disturb the target" (level: Level, choices: List<u8>) {
       expect cells_shown(frame, is_target: true) == target.replace("o", "●")
     }
   }
+}
+
+test "a hint names its key, even after a miss" {
+  expect screen_after(1, "h").text().contains("Hint: press a to fold left on this line.")
+  expect screen_after(1, "ha h").text().contains("Undo 1 move.")
+  expect screen_after(1, "w w\rh").text().contains("Hint:")
+  expect screen_after(1, "hah h h").text().contains("Hint: press Enter")
 }

@@ -1,0 +1,23 @@
+import ./helpers { fold, paper_after, punch }
+import ./puzzle { Puzzle }
+
+// The target is o..o.. and it allows one fold and one punch.
+fn hint_after(moves: [Move]) -> Hint {
+  var attempt = Round.new(Puzzle { solution: paper_after(6, 1, [fold(:right, 2), punch(3, 0)]) })
+  for move in moves { attempt.play(move) }
+  hint_for(attempt)
+}
+
+test "a hint gives the next move, or says to open the paper" {
+  expect hint_after([]) == :make(fold(:right, 2))
+  expect hint_after([fold(:right, 2), punch(3, 0)]) == :open
+}
+
+test "a hint follows the player's own route" {
+  expect hint_after([fold(:left, 2)]) == :make(punch(0, 0))
+}
+
+test "a hint undoes no more than it has to" {
+  expect hint_after([fold(:left, 2), punch(1, 0)]) == :undo(1)
+  expect hint_after([fold(:left, 3), punch(0, 0)]) == :undo(2)
+}
