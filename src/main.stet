@@ -7,10 +7,16 @@ import screen_io { ScreenIo }
 import terminal
 import extra/term_ui as ui
 import ./game { Game }
+import ./levels { Level }
 import ./view
 
 // Fold the paper and punch it, so that it opens into the target pattern.
-data Options is cli.Cli {}
+data Options {
+  level: Level = 1,  // start at this level
+  seed: u64?,        // deal the same puzzles each time
+}
+
+Options is cli.Cli { level as "--level N", seed as "--seed N" }
 
 // How long the program has to finish after a signal such as SIGTERM.
 const time_to_stop = 5s
@@ -30,8 +36,8 @@ fn run_on_screen(edit state: Game) -> ui.Ending {
 }
 
 fn main() -> u8 {
-  _ = cli.read<Options>("fold-and-punch") catch e { return cli.report(e) }
-  var state = Game.new(1, Random.bytes(8).load_le64(0))
+  options = cli.read<Options>("fold-and-punch") catch e { return cli.report(e) }
+  var state = Game.new(options.level, options.seed else Random.bytes(8).load_le64(0))
   ending = run_on_screen(edit state) catch e {
     return io.report(1, "fold-and-punch: can't use the terminal: {e}")
   }

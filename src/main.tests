@@ -35,3 +35,17 @@ test "it says so if there's no terminal" {
   Terminal.attached = false
   expect main() == 1 and Log.lines.any(line => line.contains("can't use the terminal"))
 }
+
+test "a level and a seed choose the puzzle, which can be won" {
+  run_as_written()
+  Env.arguments = ["--level", "1", "--seed", "0"]
+  Stdin.after(1s, "a\x1b[C \x1b[A\x1b[A\x1b[D \r")
+  Stdin.after(5s, "q")
+  expect main() == 0 and Stdout.out.contains("Solved!")
+}
+
+test "a level that doesn't exist is refused" {
+  run_as_written()
+  Env.arguments = ["--level", each("0", "13", "hard")]
+  expect main() == 2
+}
