@@ -14,7 +14,7 @@ const old_crease_color: Color = :numbered(241)
 const min_gap = 2  // The columns between the boards.
 const title_rows = 1
 
-// Four folds can make each of these counts, apart from 11 and 13 to 15.
+// Each count that four folds can make has its own color. The last is for 16.
 pub table layer_color(layers: Int) -> Color {
   1    => :numbered(230)
   2    => :numbered(222)

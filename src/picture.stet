@@ -6,8 +6,8 @@ import ./grid { Axis, Cell, Fold }
 // A cell's size in characters, including one grid line, and how a hole looks at that size.
 pub table Zoom | columns: Int | rows: Int | disc: Str             | ring: Str {
   small        | 4            | 2         | "●"                   | "○"
-  medium       | 6            | 3         | "▟█▙\n▜█▛"            | "╭─╮\n╰─╯"
-  large        | 8            | 4         | " ▄▄▄ \n█████\n ▀▀▀ " | "╭───╮\n│   │\n╰───╯"
+  medium       | 6            | 3         | "▗▄▖\n▝▀▘"            | "╭─╮\n╰─╯"
+  large        | 8            | 4         | " ▄▄▄ \n▐███▌\n ▀▀▀ " | "╭───╮\n│   │\n╰───╯"
 }
 
 pub fn Zoom.along(self, axis: Axis) -> Int {

@@ -6,7 +6,6 @@ import ./game { Action, Game, Notice }
 import ./grid { Direction }
 import ./levels { last_level, plan_for }
 import ./round { Mark }
-import ./tool { Kind }
 
 const time_between_frames = 25ms
 const time_between_folds = 400ms
@@ -83,6 +82,9 @@ fn message(state: Game) -> List<Run> {
 
   match state.stage {
     :working if state.round.punches_left() == 0 => [Run { text: "Press Enter to open the paper." }]
+    :working if state.round.folds_left() == 0 => [
+      Run { text: "The outlines on the target show the cells under the punch." },
+    ]
     :working => [Run { text: plan_for(state.level).trick.advice }]
     :open if state.shows_marks() => verdict(state)
     :opening(_) | :open => [Run { text: "Opening the paper" }]
@@ -133,7 +135,7 @@ fn move_keys(state: Game) -> List<(Str, Str)> {
 
   if state.stage is :open { return [("u", "fold it up again")] }
 
-  tool_keys(state.tool.kind) + [("Enter", "open")]
+  tool_keys(state) + [("Enter", "open")]
 }
 
 fn game_keys(state: Game) -> List<(Str, Str)> {
@@ -142,10 +144,11 @@ fn game_keys(state: Game) -> List<(Str, Str)> {
   [("u", "undo"), ("h", "hint"), ("n", "new puzzle"), ("[ ]", "level"), ("q", "quit")]
 }
 
-fn tool_keys(kind: Kind) -> List<(Str, Str)> {
-  match kind {
+fn tool_keys(state: Game) -> List<(Str, Str)> {
+  match state.tool.kind {
     :crease(:x) => [("←→", "move"), ("↑↓", "turn"), ("a d", "fold left, right"), ("Tab", "punch")]
     :crease(:y) => [("↑↓", "move"), ("←→", "turn"), ("w s", "fold up, down"), ("Tab", "punch")]
+    :punch if state.round.folds_left() == 0 => [("←↑↓→", "move"), ("Space", "punch")]
     :punch => [("←↑↓→", "move"), ("Space", "punch"), ("Tab", "crease")]
   }
 }

@@ -220,3 +220,9 @@ test "a hint names its key, even after a miss" {
   expect screen_after(1, "w w\rh").text().contains("Hint:")
   expect screen_after(1, "hah h h").text().contains("Hint: press Enter")
 }
+
+test "the crease isn't offered once the folds are used up" {
+  expect screen_after(1, "\t").text().contains("Tab crease")
+  text = screen_after(1, "a").text()
+  expect not text.contains("Tab") and text.contains("The outlines on the target")
+}
