@@ -16,6 +16,8 @@ pub type Game {
   pub readonly stage: Stage = :working,
   pub readonly swing: Swing? = none,
   pub readonly notice: Notice? = none,
+  // The puzzles that were left since the last fold or punch, so that undo can mend a stray key.
+  left_behind: List<(Level, Round)> = [],
 }
 
 // Opening doesn't change the round, so the paper can be folded up again. While it's under way,
@@ -82,7 +84,10 @@ pub fn Game.act(edit self, action: Action) {
   }
 }
 
-fn Game.deal_at(edit self, level: Level) { self = Game.dealt(level, @rng) }
+fn Game.deal_at(edit self, level: Level) {
+  left_behind = @left_behind + [(@level, @round)]
+  self = Game { ..Game.dealt(level, @rng), left_behind }
+}
 
 fn Game.pick_up(edit self, kind: Kind) {
   if kind is :crease(_) and @round.folds_left() == 0 {
@@ -117,6 +122,7 @@ fn Game.play(edit self, move: Move) -> Bool {
     return false
   }
 
+  @left_behind.clear()
   true
 }
 
@@ -132,6 +138,12 @@ fn Game.open_one_fold(edit self) {
 fn Game.undo(edit self) {
   if @stage is not :working {
     @stage = :working
+    return
+  }
+
+  if @left_behind.pop() is some((level, earlier)) {
+    (@level, @round) = (level, earlier)
+    @tool = Tool.centered(if @round.folds_left() == 0 { :punch } else { :crease(:x) }, @round.paper)
     return
   }
 

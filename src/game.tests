@@ -53,7 +53,7 @@ test "the tool never misses the paper, and undo takes back any move" (
     expect game.notice != :refused(:misses_paper)
     expect not game.round.paper.stack_at(game.tool.at).is_empty()
 
-    if game.round.paper.moves.size > before.round.paper.moves.size {
+    if action is :fold(_) | :punch and game.round != before.round {
       var undone = copy game
       undone.act(:undo)
       expect undone.round == before.round
@@ -126,4 +126,13 @@ test "hints lead to a win from any position" (level: Level, seed: u32, fumbles: 
   }
 
   expect game.round.is_won()
+}
+
+test "undo goes back to a puzzle that was left, until the new one is begun" {
+  begun = game_after(4, [:fold(:left)])
+  back = game_after(4, [:fold(:left), :next_puzzle, :change_level(:harder), :undo, :undo])
+  expect back.level == 4 and back.round == begun.round
+
+  moved_on = game_after(4, [:fold(:left), :change_level(:harder), :fold(:left), :undo, :undo])
+  expect moved_on.level == 5 and moved_on.notice == :nothing_to_undo
 }
