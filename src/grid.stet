@@ -47,15 +47,7 @@ pub fn Sheet.cells(self) -> List<Cell> {
 
   var cells = List<Cell>()
   for y in 0..@rows {
-    invariant every cell: Cell { cells.has(cell) == (@has(cell) and cell.y < y) }
-
-    for x in 0..@columns {
-      invariant every cell: Cell {
-        cells.has(cell) == (@has(cell) and (cell.y < y or (cell.y == y and cell.x < x)))
-      }
-
-      cells.push(Cell { x, y })
-    }
+    for x in 0..@columns { cells.push(Cell { x, y }) }
   }
 
   cells

@@ -71,8 +71,6 @@ pub fn Paper.has_hole(self, cell: Cell) -> Bool {
 
   var is_hole = false
   for i, move in @moves {
-    invariant is_hole == is_pierced(@moves[..i], cell)
-
     if move == :punch(place_after(@moves[..i], cell)) { is_hole = true }
   }
 
@@ -98,9 +96,7 @@ fn follow(moves: [Move], axis: Axis, start: Int) -> Int {
   claim result == lies_at(moves, axis, start)
 
   var at = start
-  for i, move in moves {
-    invariant at == lies_at(moves[..i], axis, start)
-
+  for move in moves {
     if move is :fold(fold) and fold.toward.axis == axis { at = fold.landing(at) }
   }
 
