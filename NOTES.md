@@ -15,3 +15,15 @@
 4. I get all the folds and punches that the puzzle allows, and no more.
 5. I can undo any move, and get back just what I had before it.
 6. A hint never leads me away from a win.
+
+## Other rules
+- A puzzle counts as solved only once the paper is open. Opening is free, and can be done at any time.
+- A fold key or Space for a tool that isn't in hand only picks that tool up. After the last fold,
+  the punch is picked up by itself.
+- A punch where there's already a hole right through is refused, and costs nothing.
+- Paper that would overhang its board slides back into view.
+- A puzzle can't be solved with fewer folds or fewer punches than it allows, and at most 2 in 5 of
+  its cells are holes.
+- Hints are free and unlimited. A hint places the tool, and the player makes the move.
+- Undo goes back to a puzzle that was left by `n`, `[` or `]`, until the new one is folded or punched.
+- Every level is open from the start, level 12 repeats, and nothing is saved between runs.
