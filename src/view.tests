@@ -1,68 +1,31 @@
-// A Session runs the view with no terminal.
 import extra/tui { Color, Frame }
 import ./grid { Move }
 import ./helpers { pattern }
 import ./levels { Level }
-
-const up = "\x1b[A"
-const down = "\x1b[B"
-const right = "\x1b[C"
-const left = "\x1b[D"
-
-type Player { state: Game, session: ui.Session }
-
-fn Player.new(level: Level, seed: u64 = 0, size: (Int, Int) = (80, 24)) -> Player {
-  Player { state: Game.new(level, seed), session: ui.Session.new(size) }
-}
-
-fn Player.press(edit self, typed: Str) -> Frame {
-  @session.send_keys(typed)
-  @session.render((edit provider) => with ui.View = edit provider { show(edit @state) })
-}
-
-fn Player.wait(edit self, time: Duration) -> Frame {
-  for _ in 0..time.ms() / 25 {
-    @session.advance(25ms)
-    _ = @press("")
-  }
-
-  @press("")
-}
-
-table arrow(toward: Direction) -> Str {
-  :left  => left
-  :right => right
-  :up    => up
-  :down  => down
-}
+import ./player { Player, arrow, down, left, letter, right, up }
 
 // Steers the tool along one axis, with no more presses than the widest sheet needs.
-fn Player.steer(edit self, axis: grid.Axis, to: Int) {
+fn steer(edit player: Player, axis: grid.Axis, to: Int) {
   for _ in 0..9 {
-    at = @state.tool.at.along(axis)
+    at = player.state.tool.at.along(axis)
     if at != to {
-      _ = @press(arrow(if at < to { axis.forward } else { axis.backward }))
+      _ = player.press(arrow(if at < to { axis.forward } else { axis.backward }))
     }
   }
 }
 
-fn Player.make(edit self, move: Move) {
-  if (move is :punch(_)) != (@state.tool.kind is :punch) { _ = @press("\t") }
+fn make(edit player: Player, move: Move) {
+  if (move is :punch(_)) != (player.state.tool.kind is :punch) { _ = player.press("\t") }
   match move {
     :fold(fold) => {
-      _ = @press(arrow(fold.toward))
-      @steer(fold.toward.axis, fold.line)
-      _ = @press(match fold.toward {
-        :left => "a"
-        :right => "d"
-        :up => "w"
-        :down => "s"
-      })
+      _ = player.press(arrow(fold.toward))
+      steer(edit player, fold.toward.axis, fold.line)
+      _ = player.press(letter(fold.toward))
     }
     :punch(place) => {
-      @steer(:x, place.x)
-      @steer(:y, place.y)
-      _ = @press(" ")
+      steer(edit player, :x, place.x)
+      steer(edit player, :y, place.y)
+      _ = player.press(" ")
     }
   }
 }
@@ -171,7 +134,7 @@ test "the marks tell matching, extra and missing holes apart" {
 test "every level can be won from the keyboard, and leads to the next" {
   level = each(1..=last_level)
   var player = Player(level, seed: each(1, 2))
-  for move in copy player.state.round.puzzle.solution.moves { player.make(move) }
+  for move in copy player.state.round.puzzle.solution.moves { make(edit player, move) }
   expect not player.press("").text().contains("Solved")
 
   _ = player.press("\r\r\r\r")

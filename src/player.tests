@@ -1,0 +1,46 @@
+// Runs the view with no terminal, and presses its keys.
+import extra/term_ui as ui
+import extra/tui { Frame }
+import ./game { Game }
+import ./grid { Direction }
+import ./levels { Level }
+import ./view
+
+pub const up = "\x1b[A"
+pub const down = "\x1b[B"
+pub const right = "\x1b[C"
+pub const left = "\x1b[D"
+
+pub data Player { state: Game, session: ui.Session }
+
+pub fn Player.new(level: Level, seed: u64 = 0, size: (Int, Int) = (80, 24)) -> Player {
+  Player { state: Game.new(level, seed), session: ui.Session.new(size) }
+}
+
+pub fn Player.press(edit self, typed: Str) -> Frame {
+  @session.send_keys(typed)
+  @session.render((edit provider) => with ui.View = edit provider { view.show(edit @state) })
+}
+
+pub fn Player.wait(edit self, time: Duration) -> Frame {
+  for _ in 0..time.ms() / 25 {
+    @session.advance(25ms)
+    _ = @press("")
+  }
+
+  @press("")
+}
+
+pub table arrow(toward: Direction) -> Str {
+  :left  => left
+  :right => right
+  :up    => up
+  :down  => down
+}
+
+pub table letter(toward: Direction) -> Str {
+  :left  => "a"
+  :right => "d"
+  :up    => "w"
+  :down  => "s"
+}
