@@ -22,6 +22,14 @@ pub fn Player.press(edit self, typed: Str) -> Frame {
   @session.render((edit provider) => with ui.View = edit provider { view.show(edit @state) })
 }
 
+// Draws no frames of a flap in the air, which is much quicker than waiting for it.
+pub fn Player.press_and_land(edit self, typed: Str) -> Frame {
+  frame = @press(typed)
+  if @state.swing is none { return frame }
+  while @state.swing is not none { @state.advance_swing() }
+  @press("")
+}
+
 pub fn Player.wait(edit self, time: Duration) -> Frame {
   for _ in 0..time.ms() / 25 {
     @session.advance(25ms)

@@ -1,0 +1,175 @@
+// Someone at the screen copies the game with real paper. They fold where the crease is drawn and
+// punch where the punch is drawn, and after each key the screen has to show what's in their hands.
+// Nothing here looks at the game's own state.
+import random
+import ./grid { Direction }
+import ./levels { Level, last_level, plan_for }
+import ./piles { Piles, flat_piles }
+import ./player { Player, arrow, letter }
+import ./screen { Board, Edge, Hole, Scale, Screen, Square, read_screen }
+
+type Copier {
+  player: Player,
+  sheet: Sheet,
+  scale: Scale,
+  shown: Screen,
+  wanted: Set<Cell>,
+  paper: Piles,
+  before_moves: List<Piles> = [],
+}
+
+// The terminal has just enough rows for this scale.
+fn Copier.new(level: Level, scale: Scale, seed: u64) -> Copier {
+  sheet = plan_for(level).sheet
+  size = (max(2 * sheet.columns * scale.columns + 4, 80), sheet.rows * scale.rows + 6)
+  var player = Player(level, seed, size)
+  shown = read_screen(player.press(""), sheet, scale)
+  wanted = Set.of(sheet.cells().filter(cell => shown.target.squares[cell].hole is :solid))
+  Copier { player, sheet, scale, shown, wanted, paper: flat_piles(sheet) }
+}
+
+fn Copier.press(edit self, typed: Str) {
+  @shown = read_screen(@player.press_and_land(typed), @sheet, @scale)
+}
+
+type Press = arrow(Direction) | fold(Direction) | tab | space | undo
+
+fn Copier.play(edit self, press: Press) {
+  tool = @tool_shown()
+  match press {
+    :arrow(toward) => @press(arrow(toward))
+    :tab => @press("\t")
+    :fold(toward) => {
+      if tool is :crease(axis, line) and axis == toward.axis and @has_left("◆") {
+        @before_moves.push(@paper)
+        expect @paper.fold_over(toward, line)
+        @paper.slide_onto(@sheet)
+      }
+
+      @press(letter(toward))
+    }
+    :space => {
+      if tool is :punch(at) and @has_left("●") and @hole_at(at) is not :solid {
+        @before_moves.push(@paper)
+        expect @paper.punch_through(at.x, at.y)
+      }
+
+      @press(" ")
+    }
+    :undo => {
+      if @before_moves.pop() is some(earlier) { @paper = earlier }
+      @press("u")
+    }
+  }
+
+  @expect_paper_shown()
+  @expect_target_shown()
+}
+
+fn Copier.has_left(self, token: Str) -> Bool { @shown.header.contains(token) }
+
+fn Copier.hole_at(self, at: Cell) -> Hole {
+  pile = @paper.piles[(at.x, at.y)]
+  holes = pile.count(cell => @paper.holes.has(cell))
+  if holes == 0 { :no_hole } else if holes == pile.size { :solid } else { :ring }
+}
+
+type ToolShown = crease(Axis, Int) | punch(Cell)
+
+// The heavy lines on the paper have to go round one cell, or right across the paper.
+fn Copier.tool_shown(self) -> ToolShown {
+  Board { squares, heavy, .. } = @shown.paper
+  cells = squares.keys()
+  if cells.first_where(cell => heavy == outlines([cell])) is some(cell) { return :punch(cell) }
+
+  some(Edge { axis, cell }) = copy heavy.keys().first() else panic("no tool is shown")
+  line = cell.along(axis)
+  expect heavy == edges_between(cells, axis, (_, after) => after.along(axis) == line)
+  :crease(axis, line)
+}
+
+fn outlines(cells: [Cell]) -> Set<Edge> {
+  var edges = Set<Edge>()
+  for cell in cells {
+    for axis in Axis.all {
+      edges.extend([Edge { axis, cell }, Edge { axis, cell: step(cell, axis.forward) }])
+    }
+  }
+
+  edges
+}
+
+fn edges_between(cells: [Cell], axis: Axis, is_wanted: fn(Cell, Cell) -> Bool) -> Set<Edge> {
+  inner = cells.filter(cell => cells.has(step(cell, axis.backward)))
+  wanted = inner.filter(cell => is_wanted(step(cell, axis.backward), cell))
+  Set.of(wanted.map(cell => Edge { axis, cell }))
+}
+
+fn step(cell: Cell, toward: Direction) -> Cell {
+  match toward {
+    :left => Cell { ..cell, x: cell.x - 1 }
+    :right => Cell { ..cell, x: cell.x + 1 }
+    :up => Cell { ..cell, y: cell.y - 1 }
+    :down => Cell { ..cell, y: cell.y + 1 }
+  }
+}
+
+fn Copier.expect_paper_shown(self) {
+  expect @shown.paper.squares.size == @paper.piles.size
+  for (x, y), pile in @paper.piles {
+    hole = @hole_at(Cell { x, y })
+    writing = if pile.size > 1 and hole is :no_hole { "{pile.size}" } else { "" }
+    expect @shown.paper.squares.get(Cell { x, y })
+      == Square { background: layer_color(pile.size), hole, writing }
+  }
+}
+
+// The target keeps its holes, and shows where the tool and the earlier creases fall.
+fn Copier.expect_target_shown(self) {
+  Board { squares, heavy, dashed } = @shown.target
+  cells = @sheet.cells()
+  for cell in cells {
+    expect squares[cell].hole == if @wanted.has(cell) { Hole.solid } else { :no_hole }
+  }
+
+  lies = Map.of(cells, cell => (cell, @paper.find(cell)))
+  expect heavy == match @tool_shown() {
+    :punch(at) => outlines(@paper.piles[(at.x, at.y)])
+    :crease(axis, line) => edges_between(cells, axis, (before, after) => {
+      (lies[before].along(axis) < line) != (lies[after].along(axis) < line)
+    })
+  }
+
+  creased = Axis.all.map(axis => edges_between(cells, axis, (a, b) => lies[a] == lies[b]))
+  expect dashed == creased[0].union(creased[1]).difference(heavy)
+}
+
+// Arrows come most often, so that folds are off center and often overhang.
+fn random_press(edit rng: random.Rng) -> Press {
+  toward = Direction.all[rng.below(4)]
+  match rng.below(12) {
+    0..=4 => :arrow(toward)
+    5..=7 => :fold(toward)
+    8 | 9 => :space
+    10 => :tab
+    else => :undo
+  }
+}
+
+test "the screen shows what real paper does, at every level and size" {
+  (level, scale) = (each(1..=last_level), each(Scale.all))
+  seed = u64(3 * level + Int(scale))
+  var rng = random.new(seed), copier = Copier(level, scale, seed)
+  for _ in 0..40 { copier.play(random_press(edit rng)) }
+  expect not copier.wanted.is_empty()
+}
+
+test "the screen follows an overhang, a covered hole and a hole right through" {
+  var copier = Copier(2, each(Scale.all), 0)
+  toward = each(Direction.all)
+  for press in [Press.space, :space, :tab, :arrow(toward), :arrow(toward), :fold(toward)] {
+    copier.play(press)
+  }
+
+  expect copier.before_moves.size == 2
+}
