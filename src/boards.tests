@@ -10,13 +10,17 @@ import ./screen { Board, Edge, Hole, Scale, Screen, Square, read_screen }
 
 type Copier {
   player: Player,
+  level: Level,
   sheet: Sheet,
   scale: Scale,
   shown: Screen,
   wanted: Set<Cell>,
   paper: Piles,
-  before_moves: List<Piles> = [],
+  past: List<Made> = [],
 }
+
+// A fold or a punch, and the paper as it was before.
+data Made { is_fold: Bool, before: Piles }
 
 // The terminal has just enough rows for this scale.
 fn Copier.new(level: Level, scale: Scale, seed: u64) -> Copier {
@@ -25,7 +29,7 @@ fn Copier.new(level: Level, scale: Scale, seed: u64) -> Copier {
   var player = Player(level, seed, size)
   shown = read_screen(player.press(""), sheet, scale)
   wanted = Set.of(sheet.cells().filter(cell => shown.target.squares[cell].hole is :solid))
-  Copier { player, sheet, scale, shown, wanted, paper: flat_piles(sheet) }
+  Copier { player, level, sheet, scale, shown, wanted, paper: flat_piles(sheet) }
 }
 
 fn Copier.press(edit self, typed: Str) {
@@ -37,11 +41,14 @@ type Press = arrow(Direction) | fold(Direction) | tab | space | undo
 fn Copier.play(edit self, press: Press) {
   tool = @tool_shown()
   match press {
-    :arrow(toward) => @press(arrow(toward))
+    :arrow(toward) => {
+      @press(arrow(toward))
+      @expect_nudged(tool, toward)
+    }
     :tab => @press("\t")
     :fold(toward) => {
-      if tool is :crease(axis, line) and axis == toward.axis and @has_left("◆") {
-        @before_moves.push(@paper)
+      if tool is :crease(axis, line) and axis == toward.axis and @folds_left() > 0 {
+        @past.push(Made { is_fold: true, before: @paper })
         expect @paper.fold_over(toward, line)
         @paper.slide_onto(@sheet)
       }
@@ -49,24 +56,44 @@ fn Copier.play(edit self, press: Press) {
       @press(letter(toward))
     }
     :space => {
-      if tool is :punch(at) and @has_left("●") and @hole_at(at) is not :solid {
-        @before_moves.push(@paper)
+      if tool is :punch(at) and @punches_left() > 0 and @hole_at(at) is not :solid {
+        @past.push(Made { is_fold: false, before: @paper })
         expect @paper.punch_through(at.x, at.y)
       }
 
       @press(" ")
     }
     :undo => {
-      if @before_moves.pop() is some(earlier) { @paper = earlier }
+      if @past.pop() is some(made) { @paper = made.before }
       @press("u")
     }
   }
 
+  @expect_header_shown()
   @expect_paper_shown()
   @expect_target_shown()
 }
 
-fn Copier.has_left(self, token: Str) -> Bool { @shown.header.contains(token) }
+// Opens the folds, last first, and then reads the marks.
+fn Copier.open(edit self) {
+  folds = @past.filter(made => made.is_fold)
+  if folds.is_empty() { @press("\r") }
+  for index, made in reverse folds {
+    @press("\r")
+    @paper.piles = made.before.piles
+    if index > 0 { @expect_paper_shown() }
+    expect @shown.paper.heavy.is_empty() and @shown.target.heavy.is_empty()
+  }
+
+  @expect_header_shown()
+  @expect_marks_shown()
+}
+
+fn Copier.folds_left(self) -> Int { plan_for(@level).folds - @past.count(made => made.is_fold) }
+
+fn Copier.punches_left(self) -> Int {
+  plan_for(@level).punches - @past.count(made => not made.is_fold)
+}
 
 fn Copier.hole_at(self, at: Cell) -> Hole {
   pile = @paper.piles[(at.x, at.y)]
@@ -112,6 +139,48 @@ fn step(cell: Cell, toward: Direction) -> Cell {
     :up => Cell { ..cell, y: cell.y - 1 }
     :down => Cell { ..cell, y: cell.y + 1 }
   }
+}
+
+// An arrow moves the tool by one cell, as far as the paper goes, or else turns the crease.
+fn Copier.expect_nudged(self, before: ToolShown, toward: Direction) {
+  (low, high) = @paper.edges(toward.axis)
+  after = @tool_shown()
+  match before {
+    :punch(at) => {
+      next = step(at, toward)
+      expect after == :punch(if @paper.piles.has((next.x, next.y)) { next } else { at })
+    }
+    :crease(axis, line) if axis == toward.axis => {
+      next = if toward is :left | :up { line - 1 } else { line + 1 }
+      expect after == :crease(axis, if low < next < high { next } else { line })
+    }
+    :crease(_, _) => expect after is :crease(axis, _) and (axis == toward.axis) == (high - low > 1)
+  }
+}
+
+fn Copier.expect_header_shown(self) {
+  folds = @past.count(made => made.is_fold)
+  diamonds = "◆ ".repeat(@folds_left()) + "◇ ".repeat(folds)
+  circles = "● ".repeat(@punches_left()) + "○ ".repeat(@past.size - folds)
+  expect @shown.header
+    == "Fold and Punch    Level {@level} of 12    Folds {diamonds}   Punches {circles}".trim()
+}
+
+fn Copier.expect_marks_shown(self) {
+  for cell in @sheet.cells() {
+    square = @shown.paper.squares[cell]
+    expect (square.hole, square.writing[..]) == match (@paper.holes.has(cell), @wanted.has(cell)) {
+      (true, true) => (Hole.solid, "✓")
+      (true, false) => (Hole.solid, "✗")
+      (false, true) => (Hole.ring, "?")
+      (false, false) => (Hole.no_hole, "")
+    }
+  }
+
+  matching = @paper.holes.intersection(@wanted).size
+  (extra, missing) = (@paper.holes.size - matching, @wanted.size - matching)
+  expect @shown.message.ends_with("✓ {matching} matching   ✗ {extra} extra   ? {missing} missing")
+  expect @shown.message.starts_with(if @paper.holes == @wanted { "Solved" } else { "Not yet." })
 }
 
 fn Copier.expect_paper_shown(self) {
@@ -161,7 +230,7 @@ test "the screen shows what real paper does, at every level and size" {
   seed = u64(3 * level + Int(scale))
   var rng = random.new(seed), copier = Copier(level, scale, seed)
   for _ in 0..40 { copier.play(random_press(edit rng)) }
-  expect not copier.wanted.is_empty()
+  copier.open()
 }
 
 test "the screen follows an overhang, a covered hole and a hole right through" {
@@ -171,5 +240,24 @@ test "the screen follows an overhang, a covered hole and a hole right through" {
     copier.play(press)
   }
 
-  expect copier.before_moves.size == 2
+  expect copier.past.size == 2
+  copier.open()
+}
+
+test "doing what each hint says, where it's drawn, makes the target that's drawn" {
+  level = each(1..=last_level)
+  var copier = Copier(level, Scale.all[level % 3], 7)
+  for _ in 0..plan_for(level).folds + plan_for(level).punches {
+    copier.press("h")
+    hint = copy copier.shown.message
+    toward = Direction.all.first_where(way => {
+      hint == "Hint: press {letter(way)} to fold {way.name} on this line."
+    })
+
+    expect (toward is none) == (hint == "Hint: press Space to punch here.")
+    copier.play(if toward is some(way) { :fold(way) } else { :space })
+  }
+
+  expect copier.paper.holes == copier.wanted
+  copier.open()
 }
