@@ -27,6 +27,7 @@ pub table layer_color(layers: Int) -> Color {
   9    => :numbered(147)
   10   => :numbered(117)
   12   => :numbered(80)
+  14   => :numbered(149)
   else => :numbered(78)
 }
 

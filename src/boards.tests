@@ -3,7 +3,7 @@
 // Nothing here looks at the game's own state.
 import random
 import ./grid { Direction }
-import ./levels { Level, last_level, plan_for }
+import ./levels { Level, Plan, last_level, plan_for }
 import ./piles { Piles, flat_piles }
 import ./player { Player, arrow, letter }
 import ./screen { Board, Edge, Hole, Scale, Screen, Square, read_screen }
@@ -260,4 +260,31 @@ test "doing what each hint says, where it's drawn, makes the target that's drawn
 
   expect copier.paper.holes == copier.wanted
   copier.open()
+}
+
+// Returns every thickness that up to this many folds can give a strip of paper.
+fn thicknesses(strip: Piles, folds: Int) -> Set<Int> {
+  var found = Set.of(strip.piles.map((_, pile) => pile.size))
+  (low, high) = strip.edges(:x)
+  for line in low + 1..high {
+    var folded = copy strip
+    if folds > 0 and folded.fold_over(:left, line) { found.add_all(thicknesses(folded, folds - 1)) }
+  }
+
+  found
+}
+
+test "each number of layers that a level's folds can make has its own color" {
+  var counts = Set<Int>()
+  for level in 1..=last_level {
+    Plan { sheet, folds, .. } = plan_for(level)
+    for folds_across in 0..=folds {
+      across = thicknesses(flat_piles(Sheet { columns: sheet.columns, rows: 1 }), folds_across)
+      down = thicknesses(flat_piles(Sheet { columns: sheet.rows, rows: 1 }), folds - folds_across)
+      for thickness in across { counts.extend(down.map(other => thickness * other)) }
+    }
+  }
+
+  expect counts.keys().sorted() == [1, 2, 3, 4, 5, 6, 7, 8, 9, 10, 12, 14, 16]
+  expect Set.of(counts.map(count => layer_color(count))).size == counts.size
 }

@@ -78,11 +78,6 @@ test "a cell's number and color show its layers" {
   expect background_of(frame, "4") == boards.layer_color(4)
 }
 
-test "each number of layers that four folds can make has its own color" {
-  counts = [1, 2, 3, 4, 5, 6, 7, 8, 9, 10, 12, 16]
-  expect Set.of(counts.map(count => boards.layer_color(count))).size == counts.size
-}
-
 test "an overhanging flap stays on the board" {
   expect cells_shown(screen_after(1, "{left}{left}a")) == "....2/....2/....2/....2"
   expect cells_shown(screen_after(1, "{down}{down}s")) == "222222/....../......"
