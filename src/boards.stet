@@ -4,6 +4,7 @@ import ./game { Game }
 import ./grid { Axis, Cell, Sheet }
 import ./paper { Paper }
 import ./picture { Face, Picture, Spot, Zoom, scaled }
+import ./real_paper { is_pierced, layers_at }
 import ./round { Mark, Round }
 import ./swing { Swing }
 
@@ -182,12 +183,46 @@ fn slide(folded: Paper, axis: Axis) -> Int {
 // Returns the stacks of `folded`, with the holes of `punched`.
 // The thickest stacks come first, so that a grid line takes the color of its thinner side.
 fn stack_faces(folded: Paper, punched: Paper) -> List<Face> {
-  by_place = folded.sheet.cells().group_by(cell => folded.place_of(cell))
-  stacks = by_place.map((place, layers) => (place, copy layers))
-  stacks.sorted_by(stack => -stack.1.size).map(((place, layers)) => {
-    holes = layers.count(cell => punched.has_hole(cell))
-    spot: Spot? = if holes == layers.size { :disc } else if holes > 0 { :ring } else { none }
-    label = if layers.size > 1 and spot is none { "{layers.size}" } else { "" }
-    Face { place, paper: layer_color(layers.size), spot, label }
-  })
+  claim every place: Cell {
+    result.any(face => face.place == place)
+      == (layers_at(folded.sheet, folded.moves, place).size > 0)
+  }
+
+  claim every face in result { shows_stack(face, folded, punched) }
+
+  var faces =
+    folded.stacks().map((place, layers) => (layers.size, stack_face(place, layers, punched)))
+  faces.sort_by(stack => -stack.0)
+  faces.map(stack => stack.1)
+}
+
+fn stack_face(place: Cell, layers: [Cell], punched: Paper) -> Face {
+  claim result.place == place
+  claim shows(result, layers.size, layers.count(cell => is_pierced(punched.moves, cell)))
+
+  holes = layers.count(cell => punched.has_hole(cell))
+  spot: Spot? = if holes == layers.size { :disc } else if holes > 0 { :ring } else { none }
+  label = if layers.size > 1 and spot is none { "{layers.size}" } else { "" }
+  Face { place, paper: layer_color(layers.size), spot, label }
+}
+
+spec fn shows_stack(face: Face, folded: Paper, punched: Paper) -> Bool {
+  layers = layers_at(folded.sheet, folded.moves, face.place)
+  shows(face, layers.size, layers.count(cell => is_pierced(punched.moves, cell)))
+}
+
+// The color and the number tell the layers. There's a disc if each layer has a hole, and a ring if
+// only some do, and either takes the number's place.
+spec fn shows(face: Face, layers: Size, holes: Int) -> Bool {
+  opaque
+
+  face.paper == layer_color(layers)
+    and face.fill is none
+    and (face.spot is some(:disc)) == (holes == layers)
+    and (face.spot is some(:ring)) == (0 < holes < layers)
+    and if layers > 1 and holes == 0 {
+      face.label == signed_decimal(layers)
+    } else {
+      face.label == ""
+    }
 }

@@ -44,10 +44,18 @@ pub fn Sheet.has(self, cell: Cell) -> Bool { 0 <= cell.x < @columns and 0 <= cel
 // Returns the flat sheet's cells in reading order.
 pub fn Sheet.cells(self) -> List<Cell> {
   claim every cell: Cell { result.has(cell) == @has(cell) }
+  claim result.all_distinct(cell => cell) and result.size == @columns * @rows
 
   var cells = List<Cell>()
   for y in 0..@rows {
-    for x in 0..@columns { cells.push(Cell { x, y }) }
+    invariant cells.all_distinct(cell => cell) and every cell in cells { cell.y < y }
+
+    for x in 0..@columns {
+      invariant cells.all_distinct(cell => cell)
+      invariant every cell in cells { cell.y < y or (cell.y == y and cell.x < x) }
+
+      cells.push(Cell { x, y })
+    }
   }
 
   cells

@@ -1,7 +1,7 @@
 // A sheet of paper that can be folded and punched. It stores only the moves that were made, and
 // finds a cell by following it through them.
 import ./grid { Axis, Cell, Move, Sheet }
-import ./real_paper { are_possible, is_pierced, is_possible, lies_at, lies_on }
+import ./real_paper { are_possible, is_pierced, is_possible, layers_at, lies_at, lies_on }
 
 pub type Paper { pub readonly sheet: Sheet, pub readonly moves: List<Move> }
   claim are_possible(@sheet, @moves)
@@ -83,7 +83,31 @@ pub fn Paper.stack_at(self, place: Cell) -> List<Cell> {
     result.has(cell) == (@sheet.has(cell) and lies_on(@moves, cell, place))
   }
 
+  claim result == layers_at(@sheet, @moves, place)
+
   @sheet.cells().filter(cell => @place_of(cell) == place)
+}
+
+// Returns every stack by its place, in one pass over the sheet.
+pub fn Paper.stacks(self) -> Map<Cell, List<Cell>> {
+  claim every place: Cell {
+    result.has(place) == (layers_at(@sheet, @moves, place).size > 0)
+  }
+
+  claim every place, layers in result { layers == layers_at(@sheet, @moves, place) }
+
+  cells = @sheet.cells()
+  var stacks = Map<Cell, List<Cell>>()
+  for done, cell in cells {
+    invariant every place: Cell {
+      layers = cells[..done].filter(each => lies_on(@moves, each, place))
+      if stacks.has(place) { stacks[place] == layers and layers.size > 0 } else { layers.size == 0 }
+    }
+
+    stacks.get_or_insert(@place_of(cell), []).push(cell)
+  }
+
+  stacks
 }
 
 fn place_after(moves: [Move], cell: Cell) -> Cell {

@@ -51,3 +51,9 @@ test "paper agrees with piles of layers" (columns: Small, rows: Small, steps: Li
     for cell in pile { expect folded.has_hole(cell) == model.holes.has(cell) }
   }
 }
+
+test "stacks hold each cell once, even where flaps overhang or fall short" {
+  folded = paper_after(5, 3, [fold(:left, 1), fold(:down, 1)])
+  expect folded.stacks().map((_, layers) => layers.size).sorted() == [1, 1, 1, 2, 2, 2, 2, 4]
+  expect folded.stacks()[Cell { x: 0, y: 1 }] == folded.stack_at(Cell { x: 0, y: 1 })
+}

@@ -22,6 +22,11 @@ pub spec fn lies_on(moves: [Move], cell: Cell, place: Cell) -> Bool {
   lies_at(moves, :x, cell.x) == place.x and lies_at(moves, :y, cell.y) == place.y
 }
 
+// Each cell of the sheet that lies at a place is one layer there.
+pub spec fn layers_at(sheet: Sheet, moves: [Move], place: Cell) -> [Cell] {
+  sheet.cells().filter(cell => lies_on(moves, cell, place))
+}
+
 // A cell of the sheet has a hole if it lay under some punch at the time of that punch.
 pub spec fn is_pierced(moves: [Move], cell: Cell) -> Bool {
   last = moves.last() else return false
