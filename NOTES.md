@@ -26,4 +26,8 @@
   its cells are holes.
 - Hints are free and unlimited. A hint places the tool, and the player makes the move.
 - Undo goes back to a puzzle that was left by `n`, `[` or `]`, until the new one is folded or punched.
+  It comes back as it was left, even if it was open or solved, and `n` deals what it would have then.
+- Undo takes back an opening all at once. It doesn't take back moving the tool, but undoing a fold
+  or a punch puts the tool where it was for that move.
+- A hint on paper that's open but not solved folds it up again first.
 - Every level is open from the start, level 12 repeats, and nothing is saved between runs.

@@ -16,8 +16,21 @@ pub type Game {
   pub readonly stage: Stage = :working,
   pub readonly swing: Swing? = none,
   pub readonly notice: Notice? = none,
+  // Where the tool was for each of the round's moves.
+  past_tools: List<Tool> = [],
   // The puzzles that were left since the last fold or punch, so that undo can mend a stray key.
-  left_behind: List<(Level, Round)> = [],
+  left_behind: List<Position> = [],
+}
+
+// All that undo gives back. With the same `rng`, the next puzzle is the one that it would have
+// been.
+data Position {
+  rng: Rng,
+  level: Level,
+  round: Round,
+  tool: Tool,
+  stage: Stage,
+  past_tools: List<Tool>,
 }
 
 // Opening doesn't change the round, so the paper can be folded up again. While it's under way,
@@ -84,8 +97,19 @@ pub fn Game.act(edit self, action: Action) {
   }
 }
 
+fn Game.position(self) -> Position {
+  Position {
+    rng: @rng,
+    level: @level,
+    round: @round,
+    tool: @tool,
+    stage: @stage,
+    past_tools: @past_tools,
+  }
+}
+
 fn Game.deal_at(edit self, level: Level) {
-  left_behind = @left_behind + [(@level, @round)]
+  left_behind = @left_behind + [@position()]
   self = Game { ..Game.dealt(level, @rng), left_behind }
 }
 
@@ -122,6 +146,7 @@ fn Game.play(edit self, move: Move) -> Bool {
     return false
   }
 
+  @past_tools.push(@tool)
   @left_behind.clear()
   true
 }
@@ -141,9 +166,8 @@ fn Game.undo(edit self) {
     return
   }
 
-  if @left_behind.pop() is some((level, earlier)) {
-    (@level, @round) = (level, earlier)
-    @tool = Tool.centered(if @round.folds_left() == 0 { :punch } else { :crease(:x) }, @round.paper)
+  if @left_behind.pop() is some(Position { rng, level, round, tool, stage, past_tools }) {
+    self = Game { rng, level, round, tool, stage, past_tools, left_behind: @left_behind }
     return
   }
 
@@ -152,7 +176,7 @@ fn Game.undo(edit self) {
   }
 
   match @round.undo() {
-    some(move) => @tool = Tool.for_move(move, @round.paper)
+    some(_) => @tool = @past_tools.pop() else panic("each move has its tool")
     none => @notice = :nothing_to_undo
   }
 }

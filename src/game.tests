@@ -136,3 +136,57 @@ test "undo goes back to a puzzle that was left, until the new one is begun" {
   moved_on = game_after(4, [:fold(:left), :change_level(:harder), :fold(:left), :undo, :undo])
   expect moved_on.level == 5 and moved_on.notice == :nothing_to_undo
 }
+
+test "undo puts the crease back in the row that it was in" {
+  raised = [Action.swap_tool, :nudge(:up), :swap_tool]
+  expect game_after(1, raised + [:fold(:left), :undo]).tool == game_after(1, raised).tool
+}
+
+// Leaves out the flap in the air and the message.
+fn expect_same_position(game: Game, other: Game) {
+  expect game.level == other.level and game.round == other.round
+  expect game.tool == other.tool and game.stage == other.stage
+  expect game.rng.stand_in() == other.rng.stand_in()
+}
+
+// Keeps a copy of the whole game from before each move, opening and change of puzzle.
+fn expect_undo_like_copies(level: Level, actions: [Action]) {
+  var game = Game.new(level, 0), copies = List<Game>()
+  for action in actions {
+    before = copy game
+    game.act(action)
+    if action is :undo {
+      expect_same_position(game, copies.pop() else before)
+    } else if action is :next_puzzle or game.level != before.level {
+      copies.push(before)
+    } else if game.round != before.round {
+      if before.round.paper.moves.is_empty() { copies.clear() }
+      copies.push(before)
+    } else if before.stage is :working and game.stage is not :working {
+      copies.push(before)
+    } else if before.stage is not :working and game.stage is :working {
+      expect action is :hint and copies.pop() is not none
+    }
+  }
+
+  while copies.pop() is some(earlier) {
+    game.act(:undo)
+    expect_same_position(game, earlier)
+  }
+
+  game.act(:undo)
+  expect game.notice == :nothing_to_undo
+}
+
+test "undo gives back all that there was before each step, however far back it goes" (
+  level: Level,
+  actions: List<Action>,
+) {
+  expect_undo_like_copies(level, actions)
+}
+
+test "a puzzle can be left and come back to while it's folded, half open or open" {
+  opening = List.filled(each(0..=2), Action.open)
+  leave = each(Action.next_puzzle, Action.change_level(:easier), Action.change_level(:harder))
+  expect_undo_like_copies(2, [:fold(:left), :fold(:up), :fold(:up), :punch] + opening + [leave])
+}

@@ -184,3 +184,22 @@ test "the crease isn't offered once the folds are used up" {
   text = screen_after(1, "a").text()
   expect not text.contains("Tab") and text.contains("The outlines on the target")
 }
+
+test "undo gives back a solved puzzle, and n still leads to the next level" {
+  var player = Player(1)
+  _ = player.press("a{right} {up}{up}{left} \r")
+  solved = player.wait(1s).text()
+  next = player.press("n").text()
+  expect solved.contains("Solved!") and next.contains("Level 2 of 12")
+
+  expect player.press("u").text() == solved
+  expect player.press("n").text() == next
+}
+
+test "paper that was left half open goes on opening after undo" {
+  var player = Player(2)
+  _ = player.press("aww \r")
+  _ = player.wait(500ms)
+  expect player.press("nu").text().contains("Opening the paper")
+  expect player.wait(2s).text().contains("matching")
+}
