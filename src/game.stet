@@ -4,7 +4,8 @@ import ./grid { Direction, Fold, Move }
 import ./hint { Hint, hint_for }
 import ./levels { Level, deal, last_level }
 import ./paper { Paper }
-import ./round { Refusal, Round }
+import ./real_paper { makes_hole }
+import ./round { Refusal, Round, has_target, is_allowed }
 import ./swing { Swing }
 import ./tool { Kind, Tool }
 
@@ -21,6 +22,12 @@ pub type Game {
   // The puzzles that were left since the last fold or punch, so that undo can mend a stray key.
   left_behind: List<Position> = [],
 }
+  claim @past_tools.size == @round.paper.moves.size
+  claim @left_behind.is_empty() or @round.paper.moves.is_empty()
+  claim every i, left in @left_behind {
+    left.past_tools.size == left.round.paper.moves.size
+      and (i == 0 or left.round.paper.moves.is_empty())
+  }
 
 // All that undo gives back. With the same `rng`, the next puzzle is the one that it would have
 // been.
@@ -69,17 +76,45 @@ pub fn Game.shape(self) -> Paper {
   }
 }
 
-pub fn Game.is_solved(self) -> Bool { @shows_marks() and @round.is_won() }
+pub fn Game.is_solved(self) -> Bool {
+  claim result
+    == (@stage is :open and @swing is none and has_target(@round.puzzle, @round.paper.moves))
+
+  @shows_marks() and @round.is_won()
+}
 
 // The marks wait for the last flap to land.
 pub fn Game.shows_marks(self) -> Bool { @stage is :open and @swing is none }
 
 pub fn Game.advance_swing(edit self) {
+  claim identical(self, Game { ..old self, swing: @swing })
+
   if @swing is some(flap) { @swing = flap.advanced() }
 }
 
 // An action lands any flap that's in the air, so the player never has to wait for one.
 pub fn Game.act(edit self, action: Action) {
+  // A key makes the move that the tool shows, just when the rules allow it, and no other.
+  claim if action is not :undo | :next_puzzle | :change_level(_) {
+    @level == old @level
+      and @round.puzzle == old @round.puzzle
+      and @round.paper.moves
+        == if move_made(old self, action) is some(move) {
+          old @round.paper.moves + [move]
+        } else {
+          old @round.paper.moves
+        }
+  }
+
+  // Undo takes back one move, once the paper is folded up.
+  claim if action is :undo
+      and old @stage is :working
+      and (old @round.paper.moves).last() is some(last) {
+    @stage is :working
+      and @round.puzzle == old @round.puzzle
+      and @round.paper.moves + [last] == old @round.paper.moves
+  }
+
   @notice = none
   @swing = none
   match action {
@@ -95,6 +130,20 @@ pub fn Game.act(edit self, action: Action) {
     :fold(toward) => @fold(toward)
     :punch => @punch()
   }
+}
+
+spec fn move_made(game: Game, action: Action) -> Move? {
+  Tool { kind, at } = game.tool
+  move: Move = match action {
+    _ if game.stage is not :working => return none
+    :fold(toward) if kind == :crease(toward.axis) =>
+      :fold(Fold { toward, line: at.along(toward.axis) })
+    :punch if kind is :punch and makes_hole(game.round.paper.sheet, game.round.paper.moves, at) =>
+      :punch(at)
+    else => return none
+  }
+
+  if is_allowed(game.round, move) { move } else { none }
 }
 
 fn Game.position(self) -> Position {
@@ -187,4 +236,47 @@ fn Game.give_hint(edit self) {
   @stage = :working
   @notice = :hint(advice)
   if advice is :make(move) { @tool = Tool.for_move(move, @round.paper) }
+}
+
+// A theorem, which the game doesn't call. After any fold, punch, opening or change of puzzle, undo
+// gives back the whole game as it was, even if the tool has been moved since. That includes what
+// further undos go back to, except that beginning a puzzle lets go of those that were left.
+pub fn undo_restores(before: Game, action: Action, adjustments: [Action]) -> ProofOnly<Bool> {
+  require adjustments.all(each => each is :nudge(_) | :swap_tool)
+
+  claim result
+
+  var game = copy before
+  game.act(action)
+  is_step = match action {
+    :fold(_) | :punch => game.round != before.round
+    :open => before.stage is :working
+    :next_puzzle => true
+    :change_level(_) => game.level != before.level
+    :nudge(_) | :swap_tool | :hint | :undo => false
+  }
+
+  spec stepped = game
+  for adjustment in adjustments {
+    invariant identical(game, Game {
+      ..stepped,
+      tool: game.tool,
+      swing: game.swing,
+      notice: game.notice,
+    })
+
+    invariant game.stage is :working or game.tool == stepped.tool
+
+    game.act(adjustment)
+  }
+
+  game.act(:undo)
+  proof_only(
+    not is_step or identical(game, Game {
+      ..before,
+      swing: game.swing,
+      notice: none,
+      left_behind: if action is :fold(_) | :punch { [] } else { before.left_behind },
+    })
+  )
 }

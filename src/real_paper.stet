@@ -34,6 +34,13 @@ pub spec fn is_pierced(moves: [Move], cell: Cell) -> Bool {
   is_pierced(earlier, cell) or (last is :punch(place) and lies_on(earlier, cell, place))
 }
 
+// A punch here would go through some layer that has no hole yet.
+pub spec fn makes_hole(sheet: Sheet, moves: [Move], place: Cell) -> Bool {
+  any cell: Cell {
+    sheet.has(cell) and lies_on(moves, cell, place) and not is_pierced(moves, cell)
+  }
+}
+
 // A fold needs paper on both sides of its crease, and a punch needs paper under it.
 pub spec fn is_possible(sheet: Sheet, earlier: [Move], move: Move) -> Bool {
   match move {

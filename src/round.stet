@@ -20,22 +20,42 @@ spec fn folds_in(moves: [Move]) -> Int { moves.count(move => move is :fold(_)) }
 
 spec fn punches_in(moves: [Move]) -> Int { moves.count(move => move is :punch(_)) }
 
+// Real paper allows the move, and it wouldn't go over a limit.
+pub spec fn is_allowed(round: Round, move: Move) -> Bool {
+  is_possible(round.paper.sheet, round.paper.moves, move)
+    and folds_in(round.paper.moves + [move]) <= folds_in(round.puzzle.solution.moves)
+    and punches_in(round.paper.moves + [move]) <= punches_in(round.puzzle.solution.moves)
+}
+
+// These moves make exactly the target's holes.
+pub spec fn has_target(puzzle: Puzzle, moves: [Move]) -> Bool {
+  every cell: Cell {
+    if puzzle.solution.sheet.has(cell) {
+      is_pierced(moves, cell) == is_pierced(puzzle.solution.moves, cell)
+    }
+  }
+}
+
 pub fn Round.new(puzzle: Puzzle) -> Round {
   claim result.puzzle == puzzle and result.paper.moves.is_empty()
 
   Round { puzzle, paper: Paper.new(puzzle.sheet()) }
 }
 
-pub fn Round.folds_left(self) -> Size { @puzzle.fold_limit() - @paper.fold_count() }
+pub fn Round.folds_left(self) -> Size {
+  claim result == folds_in(@puzzle.solution.moves) - folds_in(@paper.moves)
 
-pub fn Round.punches_left(self) -> Size { @puzzle.punch_limit() - @paper.punch_count() }
+  @puzzle.fold_limit() - @paper.fold_count()
+}
+
+pub fn Round.punches_left(self) -> Size {
+  claim result == punches_in(@puzzle.solution.moves) - punches_in(@paper.moves)
+
+  @puzzle.punch_limit() - @paper.punch_count()
+}
 
 pub fn Round.play(edit self, move: Move) {
-  // Every move that real paper allows is accepted, unless it would go over a limit.
-  claim succeeds
-    == (is_possible(@paper.sheet, old @paper.moves, move)
-      and folds_in(old @paper.moves + [move]) <= folds_in(@puzzle.solution.moves)
-      and punches_in(old @paper.moves + [move]) <= punches_in(@puzzle.solution.moves))
+  claim succeeds == is_allowed(old self, move)
   claim @paper.moves == if succeeds { old @paper.moves + [move] } else { old @paper.moves }
   claim @puzzle == old @puzzle
 
@@ -77,11 +97,7 @@ table compare(is_hole: Bool, is_wanted: Bool) -> Mark {
 
 pub fn Round.is_won(self) -> Bool {
   // Only the holes count, and not the route to them.
-  claim result == every cell: Cell {
-    if @paper.sheet.has(cell) {
-      is_pierced(@paper.moves, cell) == is_pierced(@puzzle.solution.moves, cell)
-    }
-  }
+  claim result == has_target(@puzzle, @paper.moves)
 
   @paper.sheet.cells().all(cell => @mark(cell) is :matching | :blank)
 }
