@@ -55,6 +55,10 @@ pub fn Paper.positions(self, axis: Axis) -> List<Int> {
 
 // Returns the grid lines at the paper's two edges.
 pub fn Paper.extent(self, axis: Axis) -> (Int, Int) {
+  claim every i in 0..@sheet.length(axis) { result.0 <= lies_at(@moves, axis, i) < result.1 }
+  claim any i in 0..@sheet.length(axis) { lies_at(@moves, axis, i) == result.0 }
+  claim any i in 0..@sheet.length(axis) { lies_at(@moves, axis, i) == result.1 - 1 }
+
   positions = @positions(axis).sorted()
   (positions[0], positions[positions.size - 1] + 1)
 }
