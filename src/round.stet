@@ -2,7 +2,7 @@
 import ./grid { Cell, Move }
 import ./paper { Paper }
 import ./puzzle { Puzzle }
-import ./real_paper { is_pierced, is_possible }
+import ./real_paper { are_possible, is_pierced, is_possible }
 
 pub type Round { pub readonly puzzle: Puzzle, pub readonly paper: Paper }
   claim @paper.sheet == @puzzle.solution.sheet
@@ -16,9 +16,9 @@ pub type Refusal = no_folds_left | no_punches_left | misses_paper
 // How a cell of the opened sheet compares with the target.
 pub type Mark = blank | matching | extra | missing
 
-spec fn folds_in(moves: [Move]) -> Int { moves.count(move => move is :fold(_)) }
+pub spec fn folds_in(moves: [Move]) -> Int { moves.count(move => move is :fold(_)) }
 
-spec fn punches_in(moves: [Move]) -> Int { moves.count(move => move is :punch(_)) }
+pub spec fn punches_in(moves: [Move]) -> Int { moves.count(move => move is :punch(_)) }
 
 // Real paper allows the move, and it wouldn't go over a limit.
 pub spec fn is_allowed(round: Round, move: Move) -> Bool {
@@ -34,6 +34,11 @@ pub spec fn has_target(puzzle: Puzzle, moves: [Move]) -> Bool {
       is_pierced(moves, cell) == is_pierced(puzzle.solution.moves, cell)
     }
   }
+}
+
+// After the earlier moves, real paper allows this route, and it ends with the target's holes.
+pub spec fn reaches_target(puzzle: Puzzle, earlier: [Move], route: [Move]) -> Bool {
+  are_possible(puzzle.solution.sheet, earlier + route) and has_target(puzzle, earlier + route)
 }
 
 pub fn Round.new(puzzle: Puzzle) -> Round {

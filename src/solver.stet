@@ -3,9 +3,14 @@
 // The search tries only folds, since the punches follow from them. A fold only ever joins stacks,
 // so a stack is best punched as late as it can be: either just before a fold would join it to paper
 // that has to stay whole, or after the last fold.
-import ./grid { Cell, Move }
-import ./round { Round }
+import ./grid { Cell, Fold, Move }
+import ./places { Area, Crease, Place, crease_of, place_of }
+import ./real_paper { is_pierced, makes_hole }
+import ./round { Round, folds_in, has_target, punches_in, reaches_target }
 import ./stacks { Need, Stacks, landing }
+import ./steps { Step, covers, pierces, place_after, stay_on, steps_of }
+
+part proofs/routes_win
 
 // What a route may use.
 pub data Allowance {
@@ -15,17 +20,42 @@ pub data Allowance {
   punches_before_folding: Bool = true,
 }
 
+pub spec fn Allowance.covers(self, route: [Move]) -> Bool {
+  folds_in(route) <= @folds and punches_in(route) <= @punches
+}
+
 // Returns the moves that are still needed for a win, which are none at all if the holes are right.
 pub fn find_route(round: Round, allowance: Allowance) -> List<Move>? {
-  search(try stacks_of(round), allowance)
+  claim if result is some(route) {
+    reaches_target(round.puzzle, round.paper.moves, route) and allowance.covers(route)
+  }
+
+  claim if result is some(route) and route.first() is some(:punch(place)) {
+    makes_hole(round.paper.sheet, round.paper.moves, place)
+  }
+
+  start = try stacks_of(round)
+  route = try search(start, allowance)
+  proof solving_reaches_target(round, start, route)
+  route
 }
 
 // Returns none if there's an extra hole, or if a missing one can't be punched without making one.
 fn stacks_of(round: Round) -> Stacks? {
+  claim if result is some(stacks) { stands_for(stacks, round) }
+
   (left, right) = round.paper.extent(:x)
   (top, bottom) = round.paper.extent(:y)
   var stacks = Stacks.new(Cell { x: left, y: top }, right - left, bottom - top)
-  for cell in round.paper.sheet.cells() {
+  spec area = stacks.area()
+  proof steps.covers_between_edges(round.paper.sheet, round.paper.moves, area)
+
+  cells = round.paper.sheet.cells()
+  for done, cell in cells {
+    invariant stacks.area() == area
+    invariant every each in cells[..done] { allows_for(stacks, round, each) }
+    invariant every place: Place { has_cause(stacks, round, place) }
+
     need: Need = match round.mark(cell) {
       :matching => :satisfied
       :missing => :hole
@@ -40,8 +70,17 @@ fn stacks_of(round: Round) -> Stacks? {
 }
 
 fn search(stacks: Stacks, allowance: Allowance) -> List<Move>? {
+  claim if result is some(route) { solves(stacks, route) and allowance.covers(route) }
+  claim if result is some(route) and route.first() is some(:punch(place)) {
+    stacks.need(place_of(place)) is :hole
+  }
+
   hole_count = stacks.hole_count()
-  if hole_count <= allowance.punches { return punches_at(stacks.holes()) }
+  if hole_count <= allowance.punches {
+    last = stacks.holes()
+    proof punching_solves(stacks, last)
+    return punches_at(last)
+  }
 
   // At best, a fold halves the number of stacks that need a hole.
   if hole_count > allowance.punches * 2.pow(allowance.folds) { return none }
@@ -49,7 +88,7 @@ fn search(stacks: Stacks, allowance: Allowance) -> List<Move>? {
   holes = stacks.holes()
   for fold in stacks.folds(allowance.folds_off_center) {
     folded = stacks.after(fold)
-    early = holes.filter(place => folded.need_at(landing(fold, place)) is :stay_whole)
+    early = trapped_holes(holes, fold, folded)
     if early.size > if allowance.punches_before_folding { allowance.punches } else { 0 } {
       continue
     }
@@ -60,10 +99,35 @@ fn search(stacks: Stacks, allowance: Allowance) -> List<Move>? {
       punches: allowance.punches - early.size,
     }
 
-    if search(folded, rest) is some(route) { return punches_at(early) + [:fold(fold)] + route }
+    if search(folded, rest) is some(route) {
+      proof folding_solves(stacks, early, fold, folded, route)
+      return punches_at(early) + [:fold(fold)] + route
+    }
   }
 
   none
 }
 
-fn punches_at(places: [Cell]) -> List<Move> { places.map(place => :punch(place)) }
+// Returns the holes that the fold joins to paper that has to stay whole.
+fn trapped_holes(holes: [Cell], fold: Fold, folded: Stacks) -> List<Cell> {
+  spec crease = crease_of(fold)
+  proved require every place in places_of(holes) { folded.area().has(crease.landing(place)) }
+
+  claim places_of(result) == trapped(places_of(holes), crease, folded)
+
+  var early = List<Cell>()
+  for done, hole in holes {
+    invariant places_of(early) == trapped(places_of(holes)[..done], crease, folded)
+
+    prove places_of(holes)[done] == place_of(hole)
+    if folded.need_at(landing(fold, hole)) is :stay_whole { early.push(hole) }
+  }
+
+  early
+}
+
+fn punches_at(places: [Cell]) -> List<Move> {
+  claim result == punches(places)
+
+  places.map(place => :punch(place))
+}
