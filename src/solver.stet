@@ -8,9 +8,11 @@ import ./places { Area, Crease, Place, crease_of, place_of }
 import ./real_paper { is_pierced, makes_hole }
 import ./round { Round, folds_in, has_target, punches_in, reaches_target }
 import ./stacks { Need, Stacks, landing }
-import ./steps { Step, covers, pierces, place_after, stay_on, steps_of }
+import ./steps {
+  Step, covers, fold_steps, mirrored, pierces, place_after, punch_steps, stay_on, steps_of,
+}
 
-part proofs/routes_win
+part proofs/no_route_missed, proofs/routes_win
 
 // What a route may use.
 pub data Allowance {
@@ -18,6 +20,10 @@ pub data Allowance {
   punches: Size,
   folds_off_center: Bool = true,
   punches_before_folding: Bool = true,
+}
+
+pub spec fn Allowance.has_every_trick(self) -> Bool {
+  @folds_off_center and @punches_before_folding
 }
 
 pub spec fn Allowance.covers(self, route: [Move]) -> Bool {
@@ -34,7 +40,19 @@ pub fn find_route(round: Round, allowance: Allowance) -> List<Move>? {
     makes_hole(round.paper.sheet, round.paper.moves, place)
   }
 
-  start = try stacks_of(round)
+  // It finds a route whenever there is one, even if that one overhangs or punches early.
+  claim if result is none and allowance.has_every_trick() {
+    every route: List<Move> {
+      not (reaches_target(round.puzzle, round.paper.moves, route) and allowance.covers(route))
+    }
+  }
+
+  start = stacks_of(round) else {
+    proof spoiled_is_lost(round)
+    return none
+  }
+
+  proof winning_finishes(round, start, allowance)
   route = try search(start, allowance)
   proof solving_reaches_target(round, start, route)
   route
@@ -42,7 +60,7 @@ pub fn find_route(round: Round, allowance: Allowance) -> List<Move>? {
 
 // Returns none if there's an extra hole, or if a missing one can't be punched without making one.
 fn stacks_of(round: Round) -> Stacks? {
-  claim if result is some(stacks) { stands_for(stacks, round) }
+  claim if result is some(stacks) { stands_for(stacks, round) } else { is_spoiled(round) }
 
   (left, right) = round.paper.extent(:x)
   (top, bottom) = round.paper.extent(:y)
@@ -75,6 +93,11 @@ fn search(stacks: Stacks, allowance: Allowance) -> List<Move>? {
     stacks.need(place_of(place)) is :hole
   }
 
+  spec is_complete = allowance.has_every_trick()
+  claim if result is none and is_complete {
+    not can_finish(stacks, allowance.folds, allowance.punches)
+  }
+
   hole_count = stacks.hole_count()
   if hole_count <= allowance.punches {
     last = stacks.holes()
@@ -83,12 +106,23 @@ fn search(stacks: Stacks, allowance: Allowance) -> List<Move>? {
   }
 
   // At best, a fold halves the number of stacks that need a hole.
-  if hole_count > allowance.punches * 2.pow(allowance.folds) { return none }
+  if hole_count > allowance.punches * 2.pow(allowance.folds) {
+    proof too_many_holes_are_lost(stacks, allowance.folds, allowance.punches)
+    return none
+  }
 
   holes = stacks.holes()
-  for fold in stacks.folds(allowance.folds_off_center) {
+  folds = stacks.folds(allowance.folds_off_center)
+  for tried, fold in folds {
+    invariant if is_complete {
+      every each in folds[..tried] {
+        not can_finish_by(crease_of(each), stacks, allowance.folds, allowance.punches)
+      }
+    }
+
     folded = stacks.after(fold)
     early = trapped_holes(holes, fold, folded)
+    proof late_punches_suffice(stacks, crease_of(fold), folded, allowance.folds, allowance.punches)
     if early.size > if allowance.punches_before_folding { allowance.punches } else { 0 } {
       continue
     }
@@ -105,6 +139,7 @@ fn search(stacks: Stacks, allowance: Allowance) -> List<Move>? {
     }
   }
 
+  proof some_fold_comes_first(stacks, allowance.folds, allowance.punches)
   none
 }
 

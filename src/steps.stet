@@ -126,3 +126,100 @@ proof fn leaves_no_gap(moves: [Move], axis: Axis, length: Int, at: Int) {
     never_tears(moves, axis, length - 2)
   }
 }
+
+pub spec fn fold_steps(steps: [Step]) -> Int { steps.count(step => step is :fold(_)) }
+
+pub spec fn punch_steps(steps: [Step]) -> Int { steps.count(step => step is :punch(_)) }
+
+// The same steps, as seen in a mirror that stands on this crease.
+pub spec fn mirrored(steps: [Step], mirror: Crease) -> [Step] {
+  steps.map(step => mirrored_step(step, mirror))
+}
+
+spec fn mirrored_step(step: Step, mirror: Crease) -> Step {
+  match step {
+    :punch(at) => :punch(mirror.mirror(at))
+    :fold(crease) if crease.axis != mirror.axis => step
+    :fold(crease) => :fold(Crease {
+      ..crease,
+      line: 2 * mirror.line - crease.line,
+      keeps_low: not crease.keeps_low,
+    })
+  }
+}
+
+pub proof fn mirroring_keeps_counts(steps: [Step], mirror: Crease) {
+  claim fold_steps(mirrored(steps, mirror)) == fold_steps(steps)
+  claim punch_steps(mirrored(steps, mirror)) == punch_steps(steps)
+}
+
+pub proof fn mirroring_mirrors_holes(steps: [Step], mirror: Crease, place: Place) {
+  claim pierces(mirrored(steps, mirror), place) == pierces(steps, mirror.mirror(place))
+
+  if mirrored(steps, mirror).first() is some(first) {
+    prove mirrored(steps, mirror)[1..] == mirrored(steps[1..], mirror)
+    mirroring_mirrors_holes(
+      steps[1..],
+      mirror,
+      if first is :fold(crease) { crease.landing(place) } else { place },
+    )
+  }
+}
+
+// A punch reaches one place, and each fold before it at most doubles that.
+pub proof fn folds_at_most_double(places: [Place], steps: [Step], folds: Int) {
+  require places.all_distinct(place => place), fold_steps(steps) <= folds
+  decreases steps.size
+
+  claim places.count(place => pierces(steps, place)) <= punch_steps(steps) * 2.power(folds)
+
+  if steps.first() is some(first) {
+    rest = steps[1..]
+    prove steps == [first] + rest
+    match first {
+      :punch(at) => {
+        folds_at_most_double(places, rest, folds)
+        count_either(
+          places,
+          place => pierces(steps, place),
+          place => pierces(rest, place),
+          place => place == at,
+        )
+        prove places.count(place => place == at) <= 1
+        prove punch_steps(steps) == punch_steps(rest) + 1 and 2.power(folds) >= 1
+      }
+      :fold(crease) => {
+        flap = mirrored(rest, crease)
+        mirroring_keeps_counts(rest, crease)
+        folds_at_most_double(places, rest, folds - 1)
+        folds_at_most_double(places, flap, folds - 1)
+        prove every place in places {
+          if pierces(steps, place) { pierces(rest, place) or pierces(flap, place) }
+        } by {
+          mirroring_mirrors_holes(rest, crease, place)
+        }
+
+        count_either(
+          places,
+          place => pierces(steps, place),
+          place => pierces(rest, place),
+          place => pierces(flap, place),
+        )
+        prove punch_steps(steps) == punch_steps(rest) and 2.power(folds) == 2 * 2.power(folds - 1)
+      }
+    }
+  }
+}
+
+proof fn count_either(
+  places: [Place],
+  test: fn(Place) -> Bool,
+  one: fn(Place) -> Bool,
+  other: fn(Place) -> Bool,
+) {
+  require every place in places {
+    if test(place) { one(place) or other(place) }
+  }
+
+  claim places.count(test) <= places.count(one) + places.count(other)
+}
