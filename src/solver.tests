@@ -1,6 +1,7 @@
 import random
 import ./grid { Direction }
 import ./helpers { fold, paper_after, punch }
+import ./levels { deal, last_level }
 import ./paper { Paper }
 import ./puzzle { Puzzle }
 
@@ -31,9 +32,10 @@ fn possible_moves(folded: Paper) -> List<Move> {
   moves
 }
 
-// Tries every sequence of moves that the game accepts.
+// Tries every sequence of moves that the game accepts, until one makes an extra hole.
 fn can_win_by_trying_all(round: Round) -> Bool {
   if round.is_won() { return true }
+  if round.paper.sheet.cells().any(cell => round.mark(cell) is :extra) { return false }
   for move in possible_moves(round.paper) {
     var next = copy round
     next.play(move) catch _ { continue }
@@ -70,4 +72,25 @@ test "it finds a winning route just when trying every move does" {
   }
 
   expect needed_folds >= 30 and lost >= 30
+}
+
+test "it agrees with trying every move at each level, whichever last fold is made" {
+  level = each(1..=last_level)
+  var rng = random.new(level), won = 0, lost = 0
+  var start = Round.new(deal(level, edit rng))
+  for move in copy start.puzzle.solution.moves {
+    if move is :fold(_) and start.folds_left() == 1 { break }
+    start.play(move)
+  }
+
+  for move in possible_moves(start.paper).filter(move => move is :fold(_)) {
+    var round = copy start
+    round.play(move)
+    allowance = Allowance { folds: round.folds_left(), punches: round.punches_left() }
+    can_win = can_win_by_trying_all(round)
+    expect (find_route(round, allowance) is not none) == can_win
+    if can_win { won += 1 } else { lost += 1 }
+  }
+
+  expect won >= 2 and lost >= 2
 }
