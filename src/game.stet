@@ -1,7 +1,7 @@
 // The state of the game, and what the player can do to it. It knows nothing of keys or the screen.
 import random { Rng }
 import ./grid { Direction, Fold, Move }
-import ./hint { Hint, hint_for }
+import ./hint { Hint, hint_for, is_right }
 import ./levels { Level, deal, last_level }
 import ./paper { Paper }
 import ./real_paper { makes_hole }
@@ -115,6 +115,15 @@ pub fn Game.act(edit self, action: Action) {
       and @round.paper.moves + [last] == old @round.paper.moves
   }
 
+  // A hint is true, and if it names a move, that move's key then makes it.
+  claim if action is :hint
+      and not (old @stage is :open and has_target(@round.puzzle, @round.paper.moves)) {
+    @stage is :working
+      and @notice is some(:hint(advice))
+      and is_right(advice, @round)
+      and if advice is :make(move) { move_made(self, action_for(move)) == move }
+  }
+
   @notice = none
   @swing = none
   match action {
@@ -144,6 +153,10 @@ spec fn move_made(game: Game, action: Action) -> Move? {
   }
 
   if is_allowed(game.round, move) { move } else { none }
+}
+
+spec fn action_for(move: Move) -> Action {
+  if move is :fold(fold) { :fold(fold.toward) } else { :punch }
 }
 
 fn Game.position(self) -> Position {

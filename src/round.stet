@@ -41,6 +41,19 @@ pub spec fn reaches_target(puzzle: Puzzle, earlier: [Move], route: [Move]) -> Bo
   are_possible(puzzle.solution.sheet, earlier + route) and has_target(puzzle, earlier + route)
 }
 
+// The route wins, and it and the earlier moves are together within the puzzle's limits.
+pub spec fn wins(puzzle: Puzzle, earlier: [Move], route: [Move]) -> Bool {
+  reaches_target(puzzle, earlier, route)
+    and folds_in(earlier + route) <= folds_in(puzzle.solution.moves)
+    and punches_in(earlier + route) <= punches_in(puzzle.solution.moves)
+}
+
+pub spec fn can_win_after(puzzle: Puzzle, moves: [Move]) -> Bool {
+  opaque
+
+  any route: List<Move> { wins(puzzle, moves, route) }
+}
+
 pub fn Round.new(puzzle: Puzzle) -> Round {
   claim result.puzzle == puzzle and result.paper.moves.is_empty()
 

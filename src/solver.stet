@@ -40,6 +40,10 @@ pub fn find_route(round: Round, allowance: Allowance) -> List<Move>? {
     makes_hole(round.paper.sheet, round.paper.moves, place)
   }
 
+  claim if has_target(round.puzzle, round.paper.moves) {
+    result is some(route) and route.is_empty()
+  }
+
   // It finds a route whenever there is one, even if that one overhangs or punches early.
   claim if result is none and allowance.has_every_trick() {
     every route: List<Move> {
@@ -53,6 +57,10 @@ pub fn find_route(round: Round, allowance: Allowance) -> List<Move>? {
   }
 
   proof winning_finishes(round, start, allowance)
+  prove if has_target(round.puzzle, round.paper.moves) {
+    every place in start.hole_places() { not has_cause(start, round, place) }
+  }
+
   route = try search(start, allowance)
   proof solving_reaches_target(round, start, route)
   route
@@ -92,6 +100,8 @@ fn search(stacks: Stacks, allowance: Allowance) -> List<Move>? {
   claim if result is some(route) and route.first() is some(:punch(place)) {
     stacks.need(place_of(place)) is :hole
   }
+
+  claim if stacks.hole_places().is_empty() { result is some(route) and route.is_empty() }
 
   spec is_complete = allowance.has_every_trick()
   claim if result is none and is_complete {
