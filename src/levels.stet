@@ -6,7 +6,8 @@ import random { Rng }
 import ./grid { Axis, Cell, Fold, Move, Sheet }
 import ./paper { Paper }
 import ./puzzle { Puzzle }
-import ./round { Round }
+import ./real_paper { is_pierced }
+import ./round { Round, folds_in, punches_in, reaches_target }
 import ./solver { Allowance, find_route }
 
 // The idea that a level's puzzles can't be solved without.
@@ -42,11 +43,31 @@ fn plan(columns: grid.Side, rows: grid.Side, folds: Size, punches: Size, trick: 
   Plan { sheet: Sheet { columns, rows }, folds, punches, trick }
 }
 
+// At most 2 in 5 of the sheet's cells are holes.
+spec fn is_sparse(puzzle: Puzzle) -> Bool {
+  Paper { sheet, moves } = puzzle.solution
+  5 * sheet.cells().count(cell => is_pierced(moves, cell)) <= 2 * sheet.columns * sheet.rows
+}
+
+// No route to the target has fewer folds or fewer punches, unless it goes over the other limit.
+spec fn needs_every_move(puzzle: Puzzle) -> Bool {
+  (folds, punches) = (folds_in(puzzle.solution.moves), punches_in(puzzle.solution.moves))
+  every route: List<Move> {
+    if reaches_target(puzzle, [], route)
+        and folds_in(route) <= folds
+        and punches_in(route) <= punches {
+      folds_in(route) == folds and punches_in(route) == punches
+    }
+  }
+}
+
 pub fn deal(level: Level, edit rng: Rng) -> Puzzle {
+  claim is_sparse(result) and needs_every_move(result)
+
   wanted = plan_for(level)
   loop {
     candidate = Puzzle { solution: random_paper(wanted, edit rng) }
-    if is_worth_solving(candidate, wanted) { return candidate }
+    if is_worth_solving(candidate, wanted.trick) { return candidate }
   }
 }
 
@@ -95,21 +116,20 @@ fn random_place(folded: Paper, edit rng: Rng) -> Cell {
 
 // A good puzzle needs every fold and every punch, and its level's trick. Holes cover at most 2 in 5
 // of its cells, since a denser pattern is hard to read.
-fn is_worth_solving(candidate: Puzzle, wanted: Plan) -> Bool {
-  cells = wanted.sheet.cells()
+fn is_worth_solving(candidate: Puzzle, trick: Trick) -> Bool {
+  claim if result { is_sparse(candidate) and needs_every_move(candidate) }
+
+  cells = candidate.sheet().cells()
   if cells.count(cell => candidate.wants_hole(cell)) * 5 > cells.size * 2 { return false }
 
-  full = Allowance { folds: wanted.folds, punches: wanted.punches }
-  var shortcuts: List<Allowance> = [
-    Allowance { ..full, punches: full.punches - 1 },
-    Allowance { ..full, folds: full.folds - 1 },
-  ]
-  match wanted.trick {
-    :halving => {}
-    :off_center => shortcuts.push(Allowance { ..full, folds_off_center: false })
-    :early_punch => shortcuts.push(Allowance { ..full, punches_before_folding: false })
-  }
-
   start = Round.new(candidate)
-  shortcuts.all(shortcut => find_route(start, shortcut) is none)
+  full = Allowance { folds: start.folds_left(), punches: start.punches_left() }
+  if find_route(start, Allowance { ..full, punches: full.punches - 1 }) is not none { return false }
+  if find_route(start, Allowance { ..full, folds: full.folds - 1 }) is not none { return false }
+
+  match trick {
+    :halving => true
+    :off_center => find_route(start, Allowance { ..full, folds_off_center: false }) is none
+    :early_punch => find_route(start, Allowance { ..full, punches_before_folding: false }) is none
+  }
 }

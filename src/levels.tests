@@ -1,4 +1,4 @@
-import ./helpers { pattern }
+import ./helpers { fold, paper_after, pattern, punch }
 
 test "a dealt puzzle has its level's limits, and can be won" (level: Level, seed: u32) {
   var rng = random.new(seed)
@@ -34,4 +34,19 @@ test "each level deals many different targets" {
   var rng = random.new(0), targets = Set<Text>()
   for _ in 0..20 { targets.add(pattern(deal(level, edit rng).solution)) }
   expect targets.size >= 12
+}
+
+test "holes may cover 2 in 5 of the cells, and no more" {
+  moves = [fold(:left, 1), punch(0, 0)]
+  expect is_worth_solving(Puzzle { solution: paper_after(5, 1, moves) }, :halving)
+  expect not is_worth_solving(Puzzle { solution: paper_after(4, 1, moves) }, :halving)
+}
+
+test "no level deals a target that's denser than that" {
+  level = each(1..=last_level)
+  var rng = random.new(level)
+  for _ in 0..20 {
+    target = pattern(deal(level, edit rng).solution)
+    expect 3 * target.count("o") <= 2 * target.count(".")
+  }
 }
