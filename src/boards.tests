@@ -166,15 +166,22 @@ fn Copier.expect_header_shown(self) {
     == "Fold and Punch    Level {@level} of 12    Folds {diamonds}   Punches {circles}".trim()
 }
 
+const green: Color = :numbered(114)
+const red: Color = :numbered(203)
+const yellow: Color = :numbered(220)
+
 fn Copier.expect_marks_shown(self) {
+  expect @shown.paper.dashed == @shown.target.dashed
+
   for cell in @sheet.cells() {
     square = @shown.paper.squares[cell]
-    expect (square.hole, square.writing[..]) == match (@paper.holes.has(cell), @wanted.has(cell)) {
-      (true, true) => (Hole.solid, "✓")
-      (true, false) => (Hole.solid, "✗")
-      (false, true) => (Hole.ring, "?")
-      (false, false) => (Hole.no_hole, "")
-    }
+    expect (square.hole, square.writing[..], square.background)
+      == match (@paper.holes.has(cell), @wanted.has(cell)) {
+        (true, true) => (Hole.solid, "✓", green)
+        (true, false) => (Hole.solid, "✗", red)
+        (false, true) => (Hole.ring, "?", yellow)
+        (false, false) => (Hole.no_hole, "", layer_color(1))
+      }
   }
 
   matching = @paper.holes.intersection(@wanted).size

@@ -21,3 +21,12 @@ test "a hint undoes no more than it has to" {
   expect hint_after([fold(:left, 2), punch(1, 0)]) == :undo(1)
   expect hint_after([fold(:left, 3), punch(0, 0)]) == :undo(2)
 }
+
+// Folding at line 1 also wins, and the solver would find that first.
+test "a hint folds in half if that will do" {
+  attempt = Round.new(Puzzle {
+    solution: paper_after(4, 1, [fold(:left, 2), punch(0, 0), punch(1, 0), punch(0, 0)]),
+  })
+
+  expect hint_for(attempt) == :make(fold(:left, 2))
+}

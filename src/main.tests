@@ -49,3 +49,21 @@ test "a level that doesn't exist is refused" {
   Env.arguments = ["--level", each("0", "13", "hard")]
   expect main() == 2
 }
+
+// Returns what the game draws before any key.
+fn first_screen(arguments: List<Text>) -> Text {
+  Env.arguments = arguments
+  Stdout.out.clear()
+  Stdin.after(1s, "q")
+  expect main() == 0
+  Stdout.out.utf8_lossy()
+}
+
+test "the same level and seed deal the same puzzle, and others don't" {
+  run_as_written()
+  chosen = first_screen(["--level", "7", "--seed", "42"])
+  expect chosen.contains("Level 7 of 12")
+  expect first_screen(["--level", "7", "--seed", "42"]) == chosen
+  expect first_screen(["--level", "7", "--seed", "43"]) != chosen
+  expect first_screen(["--level", "7"]) != first_screen(["--level", "7"])
+}

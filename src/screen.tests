@@ -28,7 +28,10 @@ type Grid = List<List<(Char, Color)>>
 pub fn read_screen(frame: Frame, sheet: Sheet, scale: Scale) -> Screen {
   lines = frame.text().lines().map(line => copy line)
   chars: Grid = frame.runs().map(row => {
-    row.flat_map(run => run.text.char_list().map(char => (char, run.style.background)))
+    row.flat_map(run => run.text.char_list().map(char => {
+      is_hidden = run.style.color == run.style.background and run.style.color is not :usual
+      (if is_hidden { ' ' } else { char }, run.style.background)
+    }))
   })
 
   Screen {

@@ -203,3 +203,58 @@ test "paper that was left half open goes on opening after undo" {
   expect player.press("nu").text().contains("Opening the paper")
   expect player.wait(2s).text().contains("matching")
 }
+
+test "a flap in the air keeps its holes, and comes down on the other side" {
+  var player = Player(1, size: (72, 24))
+  expect cells_shown(player.press("\t{right}{right} \t{left}{left}"))
+    == "....../....../.....●/......"
+  _ = player.press("a")
+  while player.state.swing is some(flap) and flap.advanced() is not none {
+    player.state.advance_swing()
+  }
+
+  expect cells_shown(player.press("")) == ".../.../●../..."
+}
+
+test "a fold that's being opened shows the holes that were punched through it" {
+  var player = Player(1, size: (72, 24))
+  expect cells_shown(player.press("a \r")) == ".../.../.●./..."
+}
+
+test "a hint says how many moves to undo, and that many undos are enough" {
+  expect screen_after(1, "ww h").text().contains("there's no way to win from here. Undo 2 moves.")
+  expect screen_after(1, "ww uh").text().contains("Undo 1 move.")
+  expect screen_after(1, "ww uuh").text().contains("Hint: press a")
+}
+
+test "the brackets go down and up a level" {
+  expect screen_after(4, "[").text().contains("Level 3 of 12")
+  expect screen_after(4, "]").text().contains("Level 5 of 12")
+}
+
+test "the message says what to do next, or why nothing happened" {
+  (level, typed, said) = each(
+    (1, "", "Find a line that mirrors the target"),
+    (3, "", "Folding in half won't do"),
+    (7, "", "Punch those before your last fold"),
+    (1, "a ", "The outlines on the target"),
+    (1, "a {up} ", "Press Enter to open the paper"),
+    (1, "aa", "No folds left"),
+    (1, "a {up} {up} ", "No punches left"),
+    (1, "a  ", "already a hole right through"),
+    (1, "u", "nothing to undo"),
+  )
+
+  expect screen_after(level, typed).text().lines()[21].contains(said)
+}
+
+test "the help names the keys that fold over this crease" {
+  expect screen_after(1, "").text().contains("←→ move   ↑↓ turn   a d fold left, right")
+  expect screen_after(1, up).text().contains("↑↓ move   ←→ turn   w s fold up, down")
+}
+
+test "the right holes count only once the paper is open, and a hint then leaves it open" {
+  winning = "a{right} {up}{up}{left} "
+  expect screen_after(1, "{winning}n").text().contains("Level 1 of 12")
+  expect screen_after(1, "{winning}\rh").text().contains("Solved!")
+}
