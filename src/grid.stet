@@ -48,10 +48,7 @@ pub fn Sheet.cells(self) -> List<Cell> {
 
   var cells = List<Cell>()
   for y in 0..@rows {
-    invariant cells.all_distinct(cell => cell) and every cell in cells { cell.y < y }
-
     for x in 0..@columns {
-      invariant cells.all_distinct(cell => cell)
       invariant every cell in cells { cell.y < y or (cell.y == y and cell.x < x) }
 
       cells.push(Cell { x, y })

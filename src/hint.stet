@@ -46,8 +46,10 @@ pub fn hint_for(attempt: Round) -> Hint {
     }
   }
 
-  // This is never reached, since the puzzle's own solution wins.
+  // The puzzle's own solution wins from the start.
   prove wins(attempt.puzzle, moves[..0], attempt.puzzle.solution.moves)
+
+  // So the panic is never reached.
   prove false
   panic("every puzzle has a route from its start")
 }
@@ -60,11 +62,7 @@ proof fn first_move_keeps_a_win(attempt: Round, route: List<Move>) {
     is_allowed(attempt, move) and can_win_after(attempt.puzzle, moves + [move])
   }
 
-  if route.first() is some(move) {
-    prove moves + [move] + route[1..] == moves + route
-    prove (moves + route)[..moves.size] == moves and (moves + route)[moves.size] == move
-    prove wins(attempt.puzzle, moves + [move], route[1..])
-  }
+  if route.first() is some(move) { prove wins(attempt.puzzle, moves + [move], route[1..]) }
 }
 
 // Prefers a route without the tricks that later levels teach.

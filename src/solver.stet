@@ -78,7 +78,6 @@ fn stacks_of(round: Round) -> Stacks? {
 
   cells = round.paper.sheet.cells()
   for done, cell in cells {
-    invariant stacks.area() == area
     invariant every each in cells[..done] { allows_for(stacks, round, each) }
     invariant every place: Place { has_cause(stacks, round, place) }
 
@@ -161,10 +160,7 @@ fn trapped_holes(holes: [Cell], fold: Fold, folded: Stacks) -> List<Cell> {
   claim places_of(result) == trapped(places_of(holes), crease, folded)
 
   var early = List<Cell>()
-  for done, hole in holes {
-    invariant places_of(early) == trapped(places_of(holes)[..done], crease, folded)
-
-    prove places_of(holes)[done] == place_of(hole)
+  for hole in holes {
     if folded.need_at(landing(fold, hole)) is :stay_whole { early.push(hole) }
   }
 

@@ -58,16 +58,9 @@ pub fn Stacks.join(edit self, place: Cell, need: Need) -> Bool {
 
   claim result == (before == need or before is :satisfied or need is :satisfied)
 
-  spec start = self
   index = @index_of(place)
   had = @needs[index]
   if Int(need) > Int(had) { @needs[index] = need }
-  prove every other: Place {
-    @need(other) == if other == place_of(place) { joined(had, need) } else { start.need(other) }
-  } by {
-    place_at_index(start, other)
-    place_at_index(start, place_of(place))
-  }
 
   (had, need) is not (:hole, :stay_whole) | (:stay_whole, :hole)
 }
@@ -85,8 +78,6 @@ pub fn Stacks.holes(self) -> List<Cell> {
 
   var holes = List<Cell>()
   for index, need in @needs {
-    invariant holes.map(cell => place_of(cell)) == holes_before(self, index)
-
     if need is :hole { holes.push(@place_at(index)) }
   }
 
@@ -128,7 +119,6 @@ fn Stacks.folds_across(self, axis: Axis, allows_off_center: Bool) -> List<Fold> 
   var folds = List<Fold>()
   length = if axis is :x { @columns } else { @rows }
   for before in 1..length {
-    invariant every fold in folds { @area().folds_inward(crease_of(fold)) }
     invariant every crease: Crease {
       if allows_off_center
           and crease.axis == axis
@@ -180,7 +170,6 @@ pub fn Stacks.after(self, fold: Fold) -> Stacks {
       }
     }
 
-    proof index_of_place(self, index)
     proof one_more_need(self, index)
     _ = folded.join(landing(fold, @place_at(index)), need)
   }
@@ -206,7 +195,7 @@ fn Stacks.place_at(self, index: Size) -> Cell {
   Cell { x: @corner.x + index % @columns, y: @corner.y + index / @columns }
 }
 
-// The rest is for proofs, and shows that places and indexes match one to one.
+// The rest is for proofs, which follow the loops over `needs` an index at a time.
 
 spec fn Stacks.index(self, place: Place) -> Int {
   opaque
@@ -220,16 +209,6 @@ spec fn Stacks.place(self, index: Int) -> Place {
   opaque
 
   Place { x: @corner.x + index % @columns, y: @corner.y + index / @columns }
-}
-
-proof fn place_at_index(stacks: Stacks, place: Place) {
-  claim if stacks.area().has(place) { stacks.place(stacks.index(place)) == place }
-}
-
-proof fn index_of_place(stacks: Stacks, index: Int) {
-  require 0 <= index < stacks.needs.size
-
-  claim stacks.area().has(stacks.place(index)) and stacks.index(stacks.place(index)) == index
 }
 
 // A place's need, counting only the stacks before this index.
@@ -253,11 +232,7 @@ proof fn one_more_need(stacks: Stacks, index: Int) {
       } else {
         need_before(stacks, index, place)
       }
-  } by {
-    place_at_index(stacks, place)
   }
-
-  index_of_place(stacks, index)
 }
 
 spec fn holes_before(stacks: Stacks, end: Int) -> [Place] {
@@ -276,8 +251,5 @@ proof fn holes_are_listed_once(stacks: Stacks, end: Int) {
     holes.has(place) == (need_before(stacks, end, place) is :hole)
   }
 
-  if end > 0 {
-    holes_are_listed_once(stacks, end - 1)
-    one_more_need(stacks, end - 1)
-  }
+  if end > 0 { holes_are_listed_once(stacks, end - 1) }
 }

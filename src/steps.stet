@@ -56,11 +56,7 @@ pub proof fn pierces_real_paper(earlier: [Move], route: [Move], cell: Cell) {
   claim is_pierced(earlier + route, cell)
     == (is_pierced(earlier, cell) or pierces(steps_of(route), place_after(earlier, cell)))
 
-  if route.first() is some(move) {
-    pierces_real_paper(earlier + [move], route[1..], cell)
-    prove earlier + [move] + route[1..] == earlier + route
-    prove steps_of(route)[1..] == steps_of(route[1..])
-  }
+  if route.first() is some(move) { pierces_real_paper(earlier + [move], route[1..], cell) }
 }
 
 pub proof fn stays_on_real_paper(sheet: Sheet, earlier: [Move], route: [Move], area: Area) {
@@ -71,10 +67,8 @@ pub proof fn stays_on_real_paper(sheet: Sheet, earlier: [Move], route: [Move], a
 
   if route.first() is some(move) {
     rest = if move is :fold(fold) { area.kept_by(crease_of(fold)) } else { area }
-    prove steps_of(route)[1..] == steps_of(route[1..])
     one_move_on(sheet, earlier, move, area)
     stays_on_real_paper(sheet, earlier + [move], route[1..], rest)
-    prove earlier + [move] + route[1..] == earlier + route
   }
 }
 
@@ -96,8 +90,6 @@ proof fn one_move_on(sheet: Sheet, earlier: [Move], move: Move, area: Area) {
     :fold(fold) => prove reaches(sheet, earlier, fold.toward.axis, fold.line - 1) and reaches(sheet, earlier, fold.toward.axis, fold.line)
     :punch(cell) => prove reaches(sheet, earlier, :x, cell.x) and reaches(sheet, earlier, :y, cell.y)
   }
-
-  prove is_possible(sheet, earlier, move)
 }
 
 // Paper doesn't tear, so there's no gap between its edges.
@@ -157,7 +149,6 @@ pub proof fn mirroring_mirrors_holes(steps: [Step], mirror: Crease, place: Place
   claim pierces(mirrored(steps, mirror), place) == pierces(steps, mirror.mirror(place))
 
   if mirrored(steps, mirror).first() is some(first) {
-    prove mirrored(steps, mirror)[1..] == mirrored(steps[1..], mirror)
     mirroring_mirrors_holes(
       steps[1..],
       mirror,
@@ -175,7 +166,6 @@ pub proof fn folds_at_most_double(places: [Place], steps: [Step], folds: Int) {
 
   if steps.first() is some(first) {
     rest = steps[1..]
-    prove steps == [first] + rest
     match first {
       :punch(at) => {
         folds_at_most_double(places, rest, folds)
@@ -185,8 +175,6 @@ pub proof fn folds_at_most_double(places: [Place], steps: [Step], folds: Int) {
           place => pierces(rest, place),
           place => place == at,
         )
-        prove places.count(place => place == at) <= 1
-        prove punch_steps(steps) == punch_steps(rest) + 1 and 2.power(folds) >= 1
       }
       :fold(crease) => {
         flap = mirrored(rest, crease)
@@ -205,7 +193,6 @@ pub proof fn folds_at_most_double(places: [Place], steps: [Step], folds: Int) {
           place => pierces(rest, place),
           place => pierces(flap, place),
         )
-        prove punch_steps(steps) == punch_steps(rest) and 2.power(folds) == 2 * 2.power(folds - 1)
       }
     }
   }

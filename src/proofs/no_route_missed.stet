@@ -236,13 +236,8 @@ proof fn too_many_holes_are_lost(stacks: Stacks, folds: Size, punches: Int) {
     if finishes(way, stacks, folds, punches) {
       steps.folds_at_most_double(holes, way.steps, folds)
       owed = holes.filter(place => not pierces(way.steps, place))
-      prove every place in owed { way.owed.has(place) } by {
-        prove serves(way, stacks.need(place), place)
-      }
 
       pigeonhole(owed, place => place, way.owed)
-      prove holes.size == owed.size + holes.count(place => pierces(way.steps, place))
-      prove way.owed.size + punch_steps(way.steps) * 2.power(folds) <= punches * 2.power(folds)
     }
   }
 }

@@ -55,7 +55,6 @@ proof fn solving_reaches_target(round: Round, stacks: Stacks, route: [Move]) {
     }
   } by {
     steps.pierces_real_paper(moves, route, cell)
-    prove allows_for(stacks, round, cell)
   }
 }
 
@@ -91,8 +90,6 @@ proof fn punching_solves(stacks: Stacks, holes: [Cell]) {
   claim folds_in(punches(holes)) == 0 and punches_in(punches(holes)) == holes.size
   claim every cell in holes { stacks.need(place_of(cell)) is :hole }
 
-  prove every cell in holes { places_of(holes).has(place_of(cell)) }
-
   punching_first(holes, [], stacks.area())
 }
 
@@ -112,9 +109,7 @@ proof fn folding_solves(stacks: Stacks, early: [Cell], fold: Fold, folded: Stack
   claim every cell in early { stacks.need(place_of(cell)) is :hole }
 
   later = [Move.fold(fold)] + rest
-  prove every cell in early { places_of(early).has(place_of(cell)) }
   punching_first(early, later, stacks.area())
-  prove route == punches(early) + later
   prove steps_of(later)[1..] == steps_of(rest)
   prove every place: Place { meets(stacks.need(place), pierces(steps_of(route), place)) } by {
     prove pierces(steps_of(later), place) == pierces(steps_of(rest), crease.landing(place))
