@@ -48,6 +48,12 @@ fn main() {
 
   terminal.add("\r".bytes)
   wait_for(terminal, edit screen, "Solved")
+
+  // Undo comes back to it after a new puzzle.
+  terminal.add("n".bytes)
+  wait_until(terminal, edit screen, shown => not shown.contains("Solved"))
+  terminal.add("u".bytes)
+  wait_for(terminal, edit screen, "Solved")
   terminal.add("q".bytes)
 
   // Read to the end, since it can't end while the terminal's buffer is full.
