@@ -240,6 +240,17 @@ test "the screen shows what real paper does, at every level and size" {
   copier.open()
 }
 
+test "the screen shows what real paper does after any keys" (
+  level: Level,
+  scale: Scale,
+  seed: u32,
+  presses: List<Press>,
+) {
+  var copier = Copier(level, scale, seed)
+  for press in presses.first_items(30) { copier.play(press) }
+  copier.open()
+}
+
 test "the screen follows an overhang, a covered hole and a hole right through" {
   var copier = Copier(2, each(Scale.all), 0)
   toward = each(Direction.all)
