@@ -128,13 +128,13 @@ test "hints lead to a win from any position" (level: Level, seed: u32, fumbles: 
   expect game.round.is_won()
 }
 
-test "undo goes back to a puzzle that was left, until the new one is begun" {
+test "undo goes back to a puzzle that was left, even after moves on the new one" {
   begun = game_after(4, [:fold(:left)])
   back = game_after(4, [:fold(:left), :next_puzzle, :change_level(:harder), :undo, :undo])
   expect back.level == 4 and back.round == begun.round
 
   moved_on = game_after(4, [:fold(:left), :change_level(:harder), :fold(:left), :undo, :undo])
-  expect moved_on.level == 5 and moved_on.notice == :nothing_to_undo
+  expect moved_on.level == 4 and moved_on.round == begun.round
 }
 
 test "undo puts the crease back in the row that it was in" {
