@@ -253,7 +253,7 @@ fn Game.give_hint(edit self) {
 
 // A theorem, which the game doesn't call. After any fold, punch, opening or change of puzzle, undo
 // gives back the whole game as it was, even if the tool has been moved since. That includes what
-// further undos go back to, except that beginning a puzzle lets go of those that were left.
+// further undos go back to.
 pub fn undo_restores(before: Game, action: Action, adjustments: [Action]) -> ProofOnly<Bool> {
   require adjustments.all(each => each is :nudge(_) | :swap_tool)
 
@@ -284,12 +284,5 @@ pub fn undo_restores(before: Game, action: Action, adjustments: [Action]) -> Pro
   }
 
   game.act(:undo)
-  proof_only(
-    not is_step or identical(game, Game {
-      ..before,
-      swing: game.swing,
-      notice: none,
-      left_behind: if action is :fold(_) | :punch { [] } else { before.left_behind },
-    })
-  )
+  proof_only(not is_step or identical(game, Game { ..before, swing: game.swing, notice: none }))
 }

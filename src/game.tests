@@ -157,10 +157,7 @@ fn expect_undo_like_copies(level: Level, actions: [Action]) {
     game.act(action)
     if action is :undo {
       expect_same_position(game, copies.pop() else before)
-    } else if action is :next_puzzle or game.level != before.level {
-      copies.push(before)
-    } else if game.round != before.round {
-      if before.round.paper.moves.is_empty() { copies.clear() }
+    } else if action is :next_puzzle or game.level != before.level or game.round != before.round {
       copies.push(before)
     } else if before.stage is :working and game.stage is not :working {
       copies.push(before)
