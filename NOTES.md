@@ -25,8 +25,9 @@
 - A puzzle can't be solved with fewer folds or fewer punches than it allows, and at most 2 in 5 of
   its cells are holes.
 - Hints are free and unlimited. A hint places the tool, and the player makes the move.
-- Undo goes back to a puzzle that was left by `n`, `[` or `]`, until the new one is folded or punched.
-  It comes back as it was left, even if it was open or solved, and `n` deals what it would have then.
+- Once a puzzle has no moves to take back, undo goes back to the one that was left by `n`, `[` or `]`,
+  and so on to the start of the run. It comes back as it was left, even if it was open or solved, and
+  the same key then deals the same puzzle again.
 - Undo takes back an opening all at once. It doesn't take back moving the tool, but undoing a fold
   or a punch puts the tool where it was for that move.
 - A hint on paper that's open but not solved folds it up again first.

@@ -19,15 +19,11 @@ pub type Game {
   pub readonly notice: Notice? = none,
   // Where the tool was for each of the round's moves.
   past_tools: List<Tool> = [],
-  // The puzzles that were left since the last fold or punch, so that undo can mend a stray key.
+  // The puzzles that were left, which undo goes back to once this one has no moves.
   left_behind: List<Position> = [],
 }
   claim @past_tools.size == @round.paper.moves.size
-  claim @left_behind.is_empty() or @round.paper.moves.is_empty()
-  claim every i, left in @left_behind {
-    left.past_tools.size == left.round.paper.moves.size
-      and (i == 0 or left.round.paper.moves.is_empty())
-  }
+  claim every left in @left_behind { left.past_tools.size == left.round.paper.moves.size }
 
 // All that undo gives back. With the same `rng`, the next puzzle is the one that it would have
 // been.
@@ -209,7 +205,6 @@ fn Game.play(edit self, move: Move) -> Bool {
   }
 
   @past_tools.push(@tool)
-  @left_behind.clear()
   true
 }
 
@@ -228,7 +223,8 @@ fn Game.undo(edit self) {
     return
   }
 
-  if @left_behind.pop() is some(Position { rng, level, round, tool, stage, past_tools }) {
+  if @round.paper.moves.is_empty()
+      and @left_behind.pop() is some(Position { rng, level, round, tool, stage, past_tools }) {
     self = Game { rng, level, round, tool, stage, past_tools, left_behind: @left_behind }
     return
   }
