@@ -1,7 +1,9 @@
 // Someone at the screen copies the game with real paper. They fold where the crease is drawn and
 // punch where the punch is drawn, and after each key the screen has to show what's in their hands.
 // Nothing here looks at the game's own state.
+import colors { ColorSupport }
 import random
+import extra/tui { Run }
 import ./grid { Direction }
 import ./levels { Level, Plan, last_level, plan_for }
 import ./piles { Piles, flat_piles }
@@ -305,4 +307,17 @@ test "each number of layers that a level's folds can make has its own color" {
 
   expect counts.keys().sorted() == [1, 2, 3, 4, 5, 6, 7, 8, 9, 10, 12, 14, 16]
   expect Set.of(counts.map(count => layer_color(count))).size == counts.size
+}
+
+// Returns what a terminal is sent for this color, which is the nearest one that it has.
+fn as_sent(color: Color, palette: ColorSupport) -> Text {
+  tui.format_runs([Run { text: " ", style: Style { background: color } }], palette)
+}
+
+test "folding in half changes the paper's color on a terminal with 16 colors" {
+  var copier = Copier(1, :small, 0)
+  corner = Cell { x: 0, y: 0 }
+  flat = as_sent(copier.shown.paper.squares[corner].background, :ansi16)
+  copier.play(:fold(:left))
+  expect as_sent(copier.shown.paper.squares[corner].background, :ansi16) != flat
 }
