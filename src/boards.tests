@@ -294,7 +294,13 @@ fn thicknesses(strip: Piles, folds: Int) -> Set<Int> {
   found
 }
 
-test "each number of layers that a level's folds can make has its own color" {
+// Returns what a terminal is sent for this color, which is the nearest one that it has.
+fn as_sent(color: Color, palette: ColorSupport) -> Text {
+  tui.format_runs([Run { text: " ", style: Style { background: color } }], palette)
+}
+
+// Returns every number of layers that some level's folds can make.
+fn layer_counts() -> List<Int> {
   var counts = Set<Int>()
   for level in 1..=last_level {
     Plan { sheet, folds, .. } = plan_for(level)
@@ -305,13 +311,25 @@ test "each number of layers that a level's folds can make has its own color" {
     }
   }
 
-  expect counts.keys().sorted() == [1, 2, 3, 4, 5, 6, 7, 8, 9, 10, 12, 14, 16]
-  expect Set.of(counts.map(count => layer_color(count))).size == counts.size
+  counts.keys().sorted()
 }
 
-// Returns what a terminal is sent for this color, which is the nearest one that it has.
-fn as_sent(color: Color, palette: ColorSupport) -> Text {
-  tui.format_runs([Run { text: " ", style: Style { background: color } }], palette)
+fn expect_told_apart(colors_used: [Color]) {
+  for palette in [ColorSupport.ansi16, :ansi256, :true_color] {
+    expect Set.of(colors_used.map(color => as_sent(color, palette))).size == colors_used.size
+  }
+}
+
+test "each number of layers has its own color on any color terminal, and hides no line or hole" {
+  counts = layer_counts()
+  expect counts == [1, 2, 3, 4, 5, 6, 7, 8, 9, 10, 12, 14, 16]
+
+  inks = [Color.numbered(16), tool_color, old_crease_color]
+  expect_told_apart(counts.map(count => layer_color(count)) + inks)
+}
+
+test "each mark stands out from the opened paper on any color terminal" {
+  expect_told_apart(Mark.all.map(mark => mark_look(mark).0 else layer_color(1)))
 }
 
 test "folding in half changes the paper's color on a terminal with 16 colors" {
