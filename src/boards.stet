@@ -15,21 +15,22 @@ const old_crease_color: Color = :numbered(241)
 const min_gap = 2  // The columns between the boards.
 const title_rows = 1
 
-// Each count that four folds can make has its own color. The last is for 16.
+// Each count that four folds can make has its own color, and the last is for 16. A terminal with 16
+// colors shows the one that's named. The other three of its colors are for lines and holes.
 pub table layer_color(layers: Int) -> Color {
-  1    => :numbered(230)
-  2    => :numbered(222)
-  3    => :numbered(215)
-  4    => :numbered(209)
-  5    => :numbered(217)
-  6    => :numbered(211)
-  7    => :numbered(219)
-  8    => :numbered(177)
-  9    => :numbered(147)
-  10   => :numbered(117)
-  12   => :numbered(80)
-  14   => :numbered(149)
-  else => :numbered(78)
+  1    => :numbered(255)  // bright white
+  2    => :numbered(222)  // bright yellow
+  3    => :numbered(150)  // bright green
+  4    => :numbered(209)  // bright red
+  5    => :numbered(250)  // white
+  6    => :numbered(117)  // bright cyan
+  7    => :numbered(137)  // red
+  8    => :numbered(177)  // bright magenta
+  9    => :numbered(147)  // bright blue
+  10   => :numbered(142)  // yellow
+  12   => :numbered(37)   // cyan
+  14   => :numbered(133)  // magenta
+  else => :numbered(71)   // green
 }
 
 pub table mark_look(mark: Mark) -> (Color?, Spot?, Str) {
