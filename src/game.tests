@@ -1,5 +1,5 @@
 import ./grid { Cell }
-import ./helpers { fold, punch }
+import ./helpers { fold, pattern, punch }
 
 fn game_after(level: Level, actions: [Action]) -> Game {
   var game = Game.new(level, 0)
@@ -186,4 +186,12 @@ test "a puzzle can be left and come back to while it's folded, half open or open
   opening = List.filled(each(0..=2), Action.open)
   leave = each(Action.next_puzzle, Action.change_level(:easier), Action.change_level(:harder))
   expect_undo_like_copies(2, [:fold(:left), :fold(:up), :fold(:up), :punch] + opening + [leave])
+}
+
+// This seed once dealt the same target twice running.
+test "n deals a target other than the one on the screen" {
+  var game = Game.new(2, 23)
+  before = pattern(game.round.puzzle.solution)
+  game.act(:next_puzzle)
+  expect pattern(game.round.puzzle.solution) != before
 }
