@@ -4,6 +4,7 @@ import ./grid { Direction, Fold, Move }
 import ./hint { Hint, hint_for, is_right }
 import ./levels { Level, deal, last_level }
 import ./paper { Paper }
+import ./puzzle { looks_like }
 import ./real_paper { makes_hole }
 import ./round { Refusal, Round, has_target, is_allowed }
 import ./swing { Swing }
@@ -109,6 +110,13 @@ pub fn Game.act(edit self, action: Action) {
     @stage is :working
       and @round.puzzle == old @round.puzzle
       and @round.paper.moves + [last] == old @round.paper.moves
+  }
+
+  // A new puzzle starts flat, and its target isn't the one that the player has just left.
+  claim if action is :next_puzzle or (action is :change_level(_) and @level != old @level) {
+    @stage is :working
+      and @round.paper.moves.is_empty()
+      and not looks_like(@round.puzzle, old @round.puzzle)
   }
 
   // A hint is true, and if it names a move, that move's key then makes it.
