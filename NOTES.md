@@ -24,6 +24,7 @@
 - Paper that would overhang its board slides back into view.
 - A puzzle can't be solved with fewer folds or fewer punches than it allows, and at most 2 in 5 of
   its cells are holes.
+- A new puzzle never has the target that was just left, but an earlier one may come up again.
 - Hints are free and unlimited. A hint places the tool, and the player makes the move.
 - Once a puzzle has no moves to take back, undo goes back to the one that was left by `n`, `[` or `]`,
   and so on to the start of the run. It comes back as it was left, even if it was open or solved, and

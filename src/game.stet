@@ -4,7 +4,7 @@ import ./grid { Direction, Fold, Move }
 import ./hint { Hint, hint_for, is_right }
 import ./levels { Level, deal, last_level }
 import ./paper { Paper }
-import ./puzzle { looks_like }
+import ./puzzle { Puzzle, looks_like }
 import ./real_paper { makes_hole }
 import ./round { Refusal, Round, has_target, is_allowed }
 import ./swing { Swing }
@@ -59,8 +59,8 @@ pub type Notice = refused(Refusal) | already_punched | nothing_to_undo | hint(Hi
 
 pub fn Game.new(level: Level, seed: u64) -> Game { Game.dealt(level, random.new(seed)) }
 
-fn Game.dealt(level: Level, take rng: Rng) -> Game {
-  fresh = Round.new(deal(level, edit rng))
+fn Game.dealt(level: Level, take rng: Rng, previous: Puzzle? = none) -> Game {
+  fresh = Round.new(deal(level, edit rng, previous))
   Game { rng, level, round: fresh, tool: Tool.centered(:crease(:x), fresh.paper) }
 }
 
@@ -176,7 +176,7 @@ fn Game.position(self) -> Position {
 
 fn Game.deal_at(edit self, level: Level) {
   left_behind = @left_behind + [@position()]
-  self = Game { ..Game.dealt(level, @rng), left_behind }
+  self = Game { ..Game.dealt(level, @rng, @round.puzzle), left_behind }
 }
 
 fn Game.pick_up(edit self, kind: Kind) {

@@ -188,7 +188,7 @@ test "a puzzle can be left and come back to while it's folded, half open or open
   expect_undo_like_copies(2, [:fold(:left), :fold(:up), :fold(:up), :punch] + opening + [leave])
 }
 
-// This seed once dealt the same target twice running.
+// With this seed, the dealer's next try has the same holes as the first puzzle.
 test "n deals a target other than the one on the screen" {
   var game = Game.new(2, 23)
   before = pattern(game.round.puzzle.solution)

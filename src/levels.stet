@@ -5,7 +5,7 @@
 import random { Rng }
 import ./grid { Axis, Cell, Fold, Move, Sheet }
 import ./paper { Paper }
-import ./puzzle { Puzzle }
+import ./puzzle { Puzzle, looks_like }
 import ./real_paper { is_pierced }
 import ./round { Round, folds_in, punches_in, reaches_target }
 import ./solver { Allowance, find_route }
@@ -61,12 +61,15 @@ spec fn needs_every_move(puzzle: Puzzle) -> Bool {
   }
 }
 
-pub fn deal(level: Level, edit rng: Rng) -> Puzzle {
+// Some levels have only a few dozen targets, so chance alone would often repeat the previous one.
+pub fn deal(level: Level, edit rng: Rng, previous: Puzzle? = none) -> Puzzle {
   claim is_sparse(result) and needs_every_move(result)
+  claim if previous is some(seen) { not looks_like(result, seen) }
 
   wanted = plan_for(level)
   loop {
     candidate = Puzzle { solution: random_paper(wanted, edit rng) }
+    if previous is some(seen) and candidate.has_same_target(seen) { continue }
     if is_worth_solving(candidate, wanted.trick) { return candidate }
   }
 }

@@ -14,6 +14,13 @@ pub fn Puzzle.fold_limit(self) -> Size { @solution.fold_count() }
 
 pub fn Puzzle.punch_limit(self) -> Size { @solution.punch_count() }
 
+pub fn Puzzle.has_same_target(self, other: Puzzle) -> Bool {
+  claim result == looks_like(self, other)
+
+  @sheet() == other.sheet()
+    and @sheet().cells().all(cell => @wants_hole(cell) == other.wants_hole(cell))
+}
+
 // The two have the same sheet and the same holes, however those were made.
 pub spec fn looks_like(one: Puzzle, other: Puzzle) -> Bool {
   one.solution.sheet == other.solution.sheet and every cell: Cell {
