@@ -5,6 +5,11 @@
   press opens every fold in turn, and another press hurries to the next fold.
 - May a crease be diagonal? Here it may not: creases follow the grid's lines, so no cell is split.
 - May the player fold again after punching? Here they may, as on real paper.
+- Should undo stop at the start of a puzzle? Here it doesn't, so that a stray `n` loses nothing, but
+  holding `u` runs on into earlier puzzles.
+- Should `q` ask first? Here it quits at once and the puzzle is lost, though it's next to `w` and `a`.
+- Must layers show with no color, as under NO_COLOR? Here numbers show them, except on a cell with a
+  hole, which takes the number's place.
 
 ## Rules that must always hold
 1. Every puzzle I'm dealt can be solved with the folds and punches it allows.
