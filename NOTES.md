@@ -1,15 +1,9 @@
 # Notes
 
 ## Open questions about the spec
-- Does "one key opens the paper a fold at a time" mean one press, or one for each fold? Here one
-  press opens every fold in turn, and another press hurries to the next fold.
-- May a crease be diagonal? Here it may not: creases follow the grid's lines, so no cell is split.
-- May the player fold again after punching? Here they may, as on real paper.
-- Should undo stop at the start of a puzzle? Here it doesn't, so that a stray `n` loses nothing, but
-  holding `u` runs on into earlier puzzles.
-- Should `q` ask first? Here it quits at once and the puzzle is lost, though it's next to `w` and `a`.
-- Must layers show with no color, as under NO_COLOR? Here numbers show them, except on a cell with a
-  hole, which takes the number's place.
+- Should a win count if I leave it just before its marks show? Here it doesn't until undo brings it
+  back, since a puzzle counts when "its marks show it solved". But `n` during the last flap's swing
+  still goes up a level, as it always has.
 
 ## Rules that must always hold
 1. Every puzzle I'm dealt can be solved with the folds and punches it allows.
@@ -20,8 +14,17 @@
 4. I get all the folds and punches that the puzzle allows, and no more.
 5. I can undo any move, and get back just what I had before it.
 6. A hint never leads me away from a win.
+7. Quitting and starting again changes nothing. The same keys then give the same game and record as
+   if I'd never stopped, within the last 50 puzzles that I left.
+8. A puzzle counts at most once, only if I solved it, and never as unaided if I had a hint on it
+   first. No key ever lowers a count.
+9. Whatever the save holds, I never get a puzzle that can't be solved, or more folds or punches than
+   it allows.
 
 ## Other rules
+- One press opens every fold in turn. Creases are never diagonal, and I may fold after punching.
+- `q` quits without asking.
+- With no color, a hole may hide its cell's layers.
 - A puzzle counts as solved only once the paper is open. Opening is free, and can be done at any time.
 - A fold key or Space for a tool that isn't in hand only picks that tool up. After the last fold,
   the punch is picked up by itself.
@@ -32,9 +35,33 @@
 - A new puzzle never has the target that was just left, but an earlier one may come up again.
 - Hints are free and unlimited. A hint places the tool, and the player makes the move.
 - Once a puzzle has no moves to take back, undo goes back to the one that was left by `n`, `[` or `]`,
-  and so on to the start of the run. It comes back as it was left, even if it was open or solved, and
-  the same key then deals the same puzzle again.
+  and so on through this run and the 50 puzzles that the save keeps. It comes back as it was left,
+  even if it was open or solved, and the same key then deals the same puzzle again.
 - Undo takes back an opening all at once. It doesn't take back moving the tool, but undoing a fold
   or a punch puts the tool where it was for that move.
 - A hint on paper that's open but not solved folds it up again first.
-- Every level is open from the start, level 12 repeats, and nothing is saved between runs.
+- Every level is open from the start, and level 12 repeats.
+
+### The record
+- A puzzle is its level and its target, however often it's dealt. It counts the first time that its
+  marks show it solved.
+- It counts as with hints if `h` gave any advice on it before then, even to undo or to open.
+- Undoing, leaving and restarting never take back a count or a hint.
+- While the record is shown, only `r`, Esc and `q` do anything, and an opening waits.
+
+### The save
+- A restart shows the game, even if I quit from the record. A hint that was showing comes back, but
+  no other message does. An opening that was under way finishes.
+- A closed terminal or a killed game loses no move, undo, hint, win or change of puzzle that the
+  screen had shown. A killed game may lose where I had moved the tool since then.
+- `--level` leaves the saved puzzle as `[` or `]` would, even for the same level. `--seed` begins
+  with an empty record, and neither reads nor writes the save.
+- A save that's damaged, or holds a game that the rules wouldn't allow, is never played or
+  overwritten. It's kept under a new name, which the screen gives, and the game starts as with none.
+- A save that can't be read at all is left alone for that run, and the game starts as with none.
+- If the save can't be written, play goes on and the last good save stays whole. The next move tries
+  again, and so does quitting.
+- A second copy begins from the save but never writes it or sets it aside, even once the first has
+  quit. Such a copy, or one with `--seed`, doesn't keep a later one from saving.
+- A game never writes over a save that it didn't start from or write itself.
+- The screen says "Not saved" for as long as my play isn't being saved.
