@@ -6,6 +6,7 @@ import ./levels { Level, deal, last_level }
 import ./paper { Paper }
 import ./puzzle { Puzzle, looks_like }
 import ./real_paper { makes_hole }
+import ./record { Credit, PuzzleId, Record }
 import ./round { Refusal, Round, has_target, is_allowed }
 import ./swing { Swing }
 import ./tool { Kind, Tool }
@@ -22,6 +23,8 @@ pub type Game {
   past_tools: List<Tool> = [],
   // The puzzles that were left, which undo goes back to once this one has no moves.
   left_behind: List<Position> = [],
+  // It isn't part of a position, since undo never takes back a count or a hint.
+  pub readonly record: Record = Record(),
 }
   claim @past_tools.size == @round.paper.moves.size
   claim every left in @left_behind { left.past_tools.size == left.round.paper.moves.size }
@@ -83,10 +86,22 @@ pub fn Game.is_solved(self) -> Bool {
 // The marks wait for the last flap to land.
 pub fn Game.shows_marks(self) -> Bool { @stage is :open and @swing is none }
 
+pub fn Game.puzzle_id(self) -> PuzzleId { PuzzleId(@level, @round.puzzle) }
+
+// Returns how this puzzle is counted in the record, if it is.
+pub fn Game.credit(self) -> Credit? {
+  if @record.standings.get(@puzzle_id()) is some(:solved(credit)) { credit } else { none }
+}
+
+fn Game.count_any_win(edit self) {
+  if @is_solved() { @record.note_win(@puzzle_id()) }
+}
+
 pub fn Game.advance_swing(edit self) {
-  claim identical(self, Game { ..old self, swing: @swing })
+  claim identical(self, Game { ..old self, swing: @swing, record: @record })
 
   if @swing is some(flap) { @swing = flap.advanced() }
+  @count_any_win()
 }
 
 // An action lands any flap that's in the air, so the player never has to wait for one.
@@ -143,6 +158,8 @@ pub fn Game.act(edit self, action: Action) {
     :fold(toward) => @fold(toward)
     :punch => @punch()
   }
+
+  @count_any_win()
 }
 
 spec fn move_made(game: Game, action: Action) -> Move? {
@@ -176,7 +193,7 @@ fn Game.position(self) -> Position {
 
 fn Game.deal_at(edit self, level: Level) {
   left_behind = @left_behind + [@position()]
-  self = Game { ..Game.dealt(level, @rng, @round.puzzle), left_behind }
+  self = Game { ..Game.dealt(level, @rng, @round.puzzle), left_behind, record: @record }
 }
 
 fn Game.pick_up(edit self, kind: Kind) {
@@ -233,7 +250,17 @@ fn Game.undo(edit self) {
 
   if @round.paper.moves.is_empty()
       and @left_behind.pop() is some(Position { rng, level, round, tool, stage, past_tools }) {
-    self = Game { rng, level, round, tool, stage, past_tools, left_behind: @left_behind }
+    self = Game {
+      rng,
+      level,
+      round,
+      tool,
+      stage,
+      past_tools,
+      left_behind: @left_behind,
+      record: @record,
+    }
+
     return
   }
 
@@ -252,12 +279,13 @@ fn Game.give_hint(edit self) {
   advice = hint_for(@round)
   @stage = :working
   @notice = :hint(advice)
+  @record.note_hint(@puzzle_id())
   if advice is :make(move) { @tool = Tool.for_move(move, @round.paper) }
 }
 
 // A theorem, which the game doesn't call. After any fold, punch, opening or change of puzzle, undo
 // gives back the whole game as it was, even if the tool has been moved since. That includes what
-// further undos go back to.
+// further undos go back to, but not the record.
 pub fn undo_restores(before: Game, action: Action, adjustments: [Action]) -> ProofOnly<Bool> {
   require adjustments.all(each => each is :nudge(_) | :swap_tool)
 
@@ -280,6 +308,7 @@ pub fn undo_restores(before: Game, action: Action, adjustments: [Action]) -> Pro
       tool: game.tool,
       swing: game.swing,
       notice: game.notice,
+      record: game.record,
     })
 
     invariant game.stage is :working or game.tool == stepped.tool
@@ -288,5 +317,6 @@ pub fn undo_restores(before: Game, action: Action, adjustments: [Action]) -> Pro
   }
 
   game.act(:undo)
-  proof_only(not is_step or identical(game, Game { ..before, swing: game.swing, notice: none }))
+  spec restored = Game { ..before, swing: game.swing, notice: none, record: game.record }
+  proof_only(not is_step or identical(game, restored))
 }

@@ -195,3 +195,96 @@ test "n deals a target other than the one on the screen" {
   game.act(:next_puzzle)
   expect pattern(game.round.puzzle.solution) != before
 }
+
+// Makes the dealer's own moves from a flat sheet, with no hint.
+fn make_holes(edit game: Game) {
+  for move in copy game.round.puzzle.solution.moves {
+    game.tool = Tool.for_move(move, game.round.paper)
+    game.act(if move is :fold(crease) { :fold(crease.toward) } else { :punch })
+  }
+}
+
+fn solve(edit game: Game) {
+  make_holes(edit game)
+  while not game.shows_marks() { game.act(:open) }
+}
+
+fn counts(game: Game, level: Level) -> (Int, Int) {
+  (game.record.count(level, :unaided), game.record.count(level, :with_hints))
+}
+
+test "a win counts when the last flap lands, by itself or at a key" {
+  var game = Game.new(1, 0)
+  make_holes(edit game)
+  game.act(:open)
+  expect counts(game, 1) == (0, 0)
+
+  if each(true, false) {
+    while game.swing is not none { game.advance_swing() }
+  } else {
+    game.act(each(Action.open, Action.hint, Action.nudge(:up), Action.change_level(:easier)))
+  }
+
+  expect counts(game, 1) == (1, 0) and game.credit() == :unaided
+}
+
+test "a win that's left before its marks show counts once undo shows them" {
+  var game = Game.new(1, 0)
+  make_holes(edit game)
+  game.act(:open)
+  game.act(each(Action.next_puzzle, Action.change_level(:harder)))
+  expect counts(game, 1) == (0, 0)
+  game.act(:undo)
+  expect counts(game, 1) == (1, 0)
+}
+
+test "advice to move, to undo or to open is a hint, and undo doesn't take it back" {
+  var game = Game.new(1, 0)
+  match each(0..3) {
+    0 => {}
+    1 => game = game_after(1, [:fold(:up), :fold(:up), :punch])
+    else => make_holes(edit game)
+  }
+
+  game.act(:hint)
+  for _ in 0..3 { game.act(:undo) }
+  solve(edit game)
+  expect counts(game, 1) == (0, 1)
+}
+
+test "a hint stays with its puzzle when that's dealt again, and with no other" {
+  var game = game_after(1, [:change_level(:harder), :hint, :undo])
+  solve(edit game)
+  game.act(:next_puzzle)
+  solve(edit game)
+  expect counts(game, 1) == (1, 0) and counts(game, 2) == (0, 1)
+}
+
+type Step = act(Action) | make_holes | solve | land
+
+// The model knows a puzzle by the picture of its target, and keeps a list of all that happened.
+test "the record agrees with a diary of hints and wins" (seed: u8, steps: List<Step>) {
+  var game = Game.new(1, seed), diary = List<(Level, Text, Bool)>()
+  for step in steps.first_items(60) {
+    match step {
+      :act(action) => game.act(action)
+      :make_holes => if game.stage is :working { make_holes(edit game) }
+      :solve => if game.stage is :working { solve(edit game) }
+      :land => while game.swing is not none { game.advance_swing() }
+    }
+
+    target = pattern(game.round.puzzle.solution)
+    if game.notice is some(:hint(_)) { diary.push((game.level, target, false)) }
+    if game.shows_marks() and pattern(game.round.paper) == target {
+      diary.push((game.level, target, true))
+    }
+
+    for level in 1..=last_level {
+      won = Set.of(diary.filter(entry => entry.0 == level and entry.2).map(entry => copy entry.1))
+      unaided = won.count(
+        each => diary.first_where(entry => entry.0 == level and entry.1 == each)?.2 == true
+      )
+      expect counts(game, level) == (unaided, won.size - unaided)
+    }
+  }
+}

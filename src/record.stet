@@ -1,0 +1,48 @@
+// Which puzzles the player has solved, and which they've had hints on. Nothing is ever taken out.
+import ./grid { Cell }
+import ./levels { Level }
+import ./puzzle { Puzzle }
+
+// For the record, a puzzle is its level and its target's holes, however often it's dealt.
+pub data PuzzleId { level: Level, holes: List<Cell> }
+
+pub fn PuzzleId.new(level: Level, puzzle: Puzzle) -> PuzzleId {
+  PuzzleId { level, holes: puzzle.sheet().cells().filter(cell => puzzle.wants_hole(cell)) }
+}
+
+pub table Credit | title: Str {
+  unaided        | "unaided"
+  with_hints     | "with hints"
+}
+
+// A puzzle that has been neither hinted nor solved has no standing.
+pub type Standing = hinted | solved(Credit)
+
+pub type Record { pub readonly standings: Map<PuzzleId, Standing> = Map() }
+
+pub fn Record.new() -> Record { Record {} }
+
+pub fn Record.count(self, level: Level, credit: Credit) -> Size {
+  @standings.count((id, standing) => id.level == level and standing == :solved(credit))
+}
+
+// No count is lower than it was.
+pub spec fn keeps_counts(before: Record, after: Record) -> Bool {
+  every level: Level, credit: Credit { after.count(level, credit) >= before.count(level, credit) }
+}
+
+pub fn Record.note_hint(edit self, id: PuzzleId) {
+  claim keeps_counts(old self, self)
+
+  if not @standings.has(id) { @standings[id] = :hinted }
+}
+
+pub fn Record.note_win(edit self, id: PuzzleId) {
+  claim keeps_counts(old self, self)
+
+  match @standings.get(id) {
+    none => @standings[id] = :solved(:unaided)
+    some(:hinted) => @standings[id] = :solved(:with_hints)
+    some(:solved(_)) => {}
+  }
+}
