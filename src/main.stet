@@ -18,15 +18,17 @@ data Options {
 
 Options is cli.Cli { level as "--level N", seed as "--seed N" }
 
+data State { game: Game, page: view.Page = view.Page {} }
+
 // How long the program has to finish after a signal such as SIGTERM.
 const time_to_stop = 5s
 
 // Takes over the terminal, runs the view until it ends, and then puts the terminal back.
-fn run_on_screen(edit state: Game) -> ui.Ending {
+fn run_on_screen(edit state: State) -> ui.Ending {
   options = ui.Options { uses_mouse: false }
   (ending, received) = terminal.full_screen(time_to_stop, screen => with ScreenIo = screen.io() {
     ui.run(edit state, options, (edit draft, edit provider) => with ui.View = edit provider {
-      view.show(edit draft)
+      view.show(edit draft.game, edit draft.page)
     })
   })
 
@@ -37,7 +39,10 @@ fn run_on_screen(edit state: Game) -> ui.Ending {
 
 fn main() -> u8 {
   options = cli.read<Options>("fold-and-punch") catch e { return cli.report(e) }
-  var state = Game.new(options.level, options.seed else Random.bytes(8).load_le64(0))
+  var state = State {
+    game: Game.new(options.level, options.seed else Random.bytes(8).load_le64(0)),
+  }
+
   ending = run_on_screen(edit state) catch e {
     return io.report(1, "fold-and-punch: can't use the terminal: {e}")
   }

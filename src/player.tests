@@ -11,7 +11,7 @@ pub const down = "\x1b[B"
 pub const right = "\x1b[C"
 pub const left = "\x1b[D"
 
-pub data Player { state: Game, session: ui.Session }
+pub data Player { state: Game, page: view.Page = view.Page {}, session: ui.Session }
 
 pub fn Player.new(level: Level, seed: u64 = 0, size: (Int, Int) = (80, 24)) -> Player {
   Player { state: Game.new(level, seed), session: ui.Session.new(size) }
@@ -19,7 +19,9 @@ pub fn Player.new(level: Level, seed: u64 = 0, size: (Int, Int) = (80, 24)) -> P
 
 pub fn Player.press(edit self, typed: Str) -> Frame {
   @session.send_keys(typed)
-  @session.render((edit provider) => with ui.View = edit provider { view.show(edit @state) })
+  @session.render((edit provider) => with ui.View = edit provider {
+    view.show(edit @state, edit @page)
+  })
 }
 
 // Draws no frames of a flap in the air, which is much quicker than waiting for it.
@@ -37,6 +39,15 @@ pub fn Player.wait(edit self, time: Duration) -> Frame {
   }
 
   @press("")
+}
+
+// Returns the rows of the record on this screen that aren't all 0, as in "Level 2 0 1, Total 0 1".
+pub fn record_shown(screen: Str) -> Text {
+  rows = screen.lines().map(line => line.words().list().join(" "))
+  counted = rows.filter(row => row.starts_with("Level ") or row.starts_with("Total "))
+  expect rows.has("Puzzles solved unaided with hints") and counted.size == 13
+  for level in 1..=12 { expect counted[level - 1].starts_with("Level {level} ") }
+  counted.filter(row => not row.ends_with(" 0 0")).join(", ")
 }
 
 pub table arrow(toward: Direction) -> Str {

@@ -26,6 +26,10 @@ pub fn Record.count(self, level: Level, credit: Credit) -> Size {
   @standings.count((id, standing) => id.level == level and standing == :solved(credit))
 }
 
+pub fn Record.total(self, credit: Credit) -> Size {
+  @standings.count((_, standing) => standing == :solved(credit))
+}
+
 // No count is lower than it was.
 pub spec fn keeps_counts(before: Record, after: Record) -> Bool {
   every level: Level, credit: Credit { after.count(level, credit) >= before.count(level, credit) }

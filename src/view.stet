@@ -5,6 +5,7 @@ import ./boards
 import ./game { Action, Game, Notice }
 import ./grid { Direction }
 import ./levels { last_level, plan_for }
+import ./record { Credit, Record }
 import ./round { Mark }
 
 const time_between_frames = 25ms
@@ -37,23 +38,63 @@ table fold_key(toward: Direction) -> Char {
   :down  => 's'
 }
 
-pub fn show(edit state: Game) {
+// What the screen shows that's no part of the game.
+pub data Page { shows_record: Bool = false }
+
+pub fn show(edit state: Game, edit page: Page) {
+  if ui.is_pressed(:char('q')) { ui.quit() }
+  if ui.is_pressed(:char('r')) { page.shows_record = not page.shows_record }
+  if page.shows_record and ui.is_pressed(:escape) { page.shows_record = false }
+
+  // An opening waits while the record is shown, so that no win counts before its marks are seen.
+  if page.shows_record {
+    draw_record(state.record)
+  } else {
+    play(edit state)
+    draw_game(state)
+  }
+}
+
+fn play(edit state: Game) {
   for (key, action) in keys {
     if ui.is_pressed(key) { state.act(action) }
   }
 
-  if ui.is_pressed(:char('q')) { ui.quit() }
   if state.swing is not none {
     if ui.every("swing", time_between_frames) { state.advance_swing() }
   } else if state.stage is :opening(moves) and ui.after("open {moves}", time_between_folds) {
     state.act(:open)
   }
+}
 
+fn draw_game(state: Game) {
   centered_row(header(state))
   ui.canvas((edit frame) => boards.draw(edit frame, state))
   centered_row(message(state))
-  centered_row(key_help(move_keys(state)))
+  centered_row(credit_shown(state) + key_help(move_keys(state)))
   centered_row(key_help(game_keys(state)))
+}
+
+fn draw_record(record: Record) {
+  bold = Style { bold: true }
+  centered_row([Run { text: "Your record", style: bold }])
+  ui.spacer()
+  centered_row([
+    Run { text: record_row("Puzzles solved", credit => copy credit.title), style: bold },
+  ])
+  for level in 1..=last_level {
+    centered_row([
+      Run { text: record_row("Level {level}", credit => "{record.count(level, credit)}") },
+    ])
+  }
+
+  centered_row([Run { text: record_row("Total", credit => "{record.total(credit)}"), style: bold }])
+  ui.spacer()
+  centered_row(key_help([("r Esc", "back to the game"), ("q", "quit")]))
+}
+
+fn record_row(title: Str, cell: fn(Credit) -> Text) -> Text {
+  title.pad_end(14) + Credit.all.map(credit => cell(credit).pad_start(13)).join("")
 }
 
 fn centered_row(take runs: List<Run>) { ui.styled_text(runs, wraps: false, align: :center) }
@@ -111,6 +152,13 @@ fn verdict(state: Game) -> List<Run> {
   runs
 }
 
+// This goes below the verdict, whose own row has no room for it.
+fn credit_shown(state: Game) -> List<Run> {
+  if not state.is_solved() { return [] }
+  credit = state.credit() else panic("a solved puzzle has been counted")
+  [Run { text: "Counts as {credit.title}.   ", style: Style { color: :green } }]
+}
+
 fn notice_text(notice: Notice) -> Text {
   match notice {
     :refused(:no_folds_left) => "No folds left. Press u to undo."
@@ -139,9 +187,10 @@ fn move_keys(state: Game) -> List<(Str, Str)> {
 }
 
 fn game_keys(state: Game) -> List<(Str, Str)> {
-  if state.is_solved() { return [("u", "undo"), ("[ ]", "level"), ("q", "quit")] }
+  at_any_time: List<(Str, Str)> = [("[ ]", "level"), ("r", "record"), ("q", "quit")]
+  if state.is_solved() { return [("u", "undo")] + at_any_time }
 
-  [("u", "undo"), ("h", "hint"), ("n", "new puzzle"), ("[ ]", "level"), ("q", "quit")]
+  [("u", "undo"), ("h", "hint"), ("n", "new puzzle")] + at_any_time
 }
 
 fn tool_keys(state: Game) -> List<(Str, Str)> {

@@ -2,7 +2,7 @@ import extra/tui { Color, Frame }
 import ./grid { Move }
 import ./helpers { pattern }
 import ./levels { Level }
-import ./player { Player, arrow, down, left, letter, right, up }
+import ./player { Player, arrow, down, left, letter, record_shown, right, up }
 
 // Steers the tool along one axis, with no more presses than the widest sheet needs.
 fn steer(edit player: Player, axis: grid.Axis, to: Int) {
@@ -163,7 +163,8 @@ test "no keys or waits disturb the target" (level: Level, choices: List<u8>) {
   for choice in choices.first_items(30) {
     events = player.session.active_events()
     player.session.send_event(events[choice % events.size])
-    frame = player.wait(25ms * (choice % 4))
+    var frame = player.wait(25ms * (choice % 4))
+    if frame.text().contains("Your record") { frame = player.press("r") }
     expect frame.text().contains("Target")
     if player.state.level >= 3 {
       target = pattern(player.state.round.puzzle.solution)
@@ -257,4 +258,52 @@ test "the right holes count only once the paper is open, and a hint then leaves 
   winning = "a{right} {up}{up}{left} "
   expect screen_after(1, "{winning}n").text().contains("Level 1 of 12")
   expect screen_after(1, "{winning}\rh").text().contains("Solved!")
+}
+
+// Makes the dealer's moves, opens the paper and waits for the marks.
+fn solve(edit player: Player) -> Text {
+  for move in copy player.state.round.puzzle.solution.moves { make(edit player, move) }
+  player.press("\r\r\r\r\r").text()
+}
+
+test "the record shows each level's counts and the totals, and a win says how it counts" {
+  var player = Player(1)
+  expect player.press("").text().contains("r record")
+  expect record_shown(player.press("r").text()) == ""
+
+  _ = player.press("r")
+  expect solve(edit player).contains("Counts as unaided.")
+  _ = player.press("nh")
+  expect solve(edit player).contains("Counts as with hints.")
+  _ = player.press("]".repeat(10))
+  _ = solve(edit player)
+  _ = player.press("n")
+  text = solve(edit player)
+  expect text.contains("Counts as unaided.")
+    and text.contains("r record")
+    and not text.contains("…")
+  expect record_shown(player.press("r").text())
+    == "Level 1 1 0, Level 2 0 1, Level 12 2 0, Total 3 1"
+}
+
+test "r or Esc goes back from the record, where the game's keys do nothing" {
+  var player = Player(4)
+  _ = player.press("ah")
+  before = player.wait(1s).text()
+  record = player.press("r").text()
+  for key in [left, up, "w", "a", "s", "d", "\t", " ", "\r", "h", "n", "[", "]", "u", "\x7f"] {
+    expect player.press(key).text() == record
+  }
+
+  expect player.press(each("r", "\x1b")).text() == before
+  _ = player.press("rq")
+  expect player.session.has_quit()
+}
+
+test "an opening waits for the record to be closed" {
+  var player = Player(1)
+  _ = player.press("a{right} {up}{up}{left} \rr")
+  expect record_shown(player.wait(2s).text()) == ""
+  _ = player.press("r")
+  expect player.wait(1s).text().contains("Counts as unaided.")
 }
