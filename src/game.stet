@@ -1,15 +1,18 @@
 // The state of the game, and what the player can do to it. It knows nothing of keys or the screen.
+import bytes { Bytes }
 import random { Rng }
-import ./grid { Direction, Fold, Move }
+import ./grid { Cell, Direction, Fold, Move }
 import ./hint { Hint, hint_for, is_right }
-import ./levels { Level, deal, last_level }
+import ./levels { Level, deal, last_level, puzzle_from }
 import ./paper { Paper }
 import ./puzzle { Puzzle, looks_like }
 import ./real_paper { makes_hole }
-import ./record { Credit, PuzzleId, Record }
+import ./record { Credit, PuzzleId, Record, Standing }
 import ./round { Refusal, Round, has_target, is_allowed }
 import ./swing { Swing }
 import ./tool { Kind, Tool }
+
+part saved_game
 
 pub type Game {
   rng: Rng,
@@ -215,11 +218,15 @@ fn Game.fold(edit self, toward: Direction) {
 
 fn Game.punch(edit self) {
   if @tool.kind is not :punch { return @pick_up(:punch) }
-  if @round.paper.stack_at(@tool.at).all(cell => @round.paper.has_hole(cell)) {
+  if is_punched_through(@round.paper, @tool.at) {
     @notice = :already_punched
   } else {
     _ = @play(:punch(@tool.at))
   }
+}
+
+fn is_punched_through(folded: Paper, at: Cell) -> Bool {
+  folded.stack_at(at).all(cell => folded.has_hole(cell))
 }
 
 // Returns false if the move was refused.

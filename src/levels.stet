@@ -74,6 +74,22 @@ pub fn deal(level: Level, edit rng: Rng, previous: Puzzle? = none) -> Puzzle {
   }
 }
 
+// Returns the puzzle that these moves make, unless it doesn't fit the level or fails a deal's
+// checks.
+pub fn puzzle_from(level: Level, moves: [Move]) -> Puzzle? {
+  wanted = plan_for(level)
+  if moves.size != wanted.folds + wanted.punches { return none }
+
+  var solution = Paper.new(wanted.sheet)
+  for move in moves {
+    solution.play(move) catch _ { return none }
+  }
+
+  candidate = Puzzle { solution }
+  if candidate.fold_limit() != wanted.folds { return none }
+  if is_worth_solving(candidate, wanted.trick) { candidate } else { none }
+}
+
 fn random_paper(wanted: Plan, edit rng: Rng) -> Paper {
   // Each number says how many folds come before one of the punches.
   var timings = List.filled(wanted.punches, wanted.folds)

@@ -1,6 +1,6 @@
 // Which puzzles the player has solved, and which they've had hints on. Nothing is ever taken out.
 import ./grid { Cell }
-import ./levels { Level }
+import ./levels { Level, plan_for }
 import ./puzzle { Puzzle }
 
 // For the record, a puzzle is its level and its target's holes, however often it's dealt.
@@ -21,6 +21,17 @@ pub type Standing = hinted | solved(Credit)
 pub type Record { pub readonly standings: Map<PuzzleId, Standing> = Map() }
 
 pub fn Record.new() -> Record { Record {} }
+
+// Returns none if a target is blank or off its level's sheet, or if its holes are out of order,
+// which would let one puzzle count twice.
+pub fn Record.restored(standings: Map<PuzzleId, Standing>) -> Record? {
+  for id, _ in standings {
+    in_order = plan_for(id.level).sheet.cells().filter(cell => id.holes.has(cell))
+    if id.holes.is_empty() or id.holes != in_order { return none }
+  }
+
+  Record { standings }
+}
 
 pub fn Record.count(self, level: Level, credit: Credit) -> Size {
   @standings.count((id, standing) => id.level == level and standing == :solved(credit))

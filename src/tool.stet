@@ -27,6 +27,15 @@ pub fn Tool.changed_to(self, kind: Kind, folded: Paper) -> Tool {
   Tool { kind, at: @at }.kept_on(folded)
 }
 
+pub fn Tool.makes(self, move: Move) -> Bool {
+  match move {
+    :fold(fold) => @kind == :crease(fold.toward.axis) and @at.along(fold.toward.axis) == fold.line
+    :punch(at) => @kind is :punch and @at == at
+  }
+}
+
+pub fn Tool.is_on(self, folded: Paper) -> Bool { @kept_on(folded) == self }
+
 // An arrow along the crease turns it, so that the next one moves it.
 pub fn Tool.nudged(self, toward: Direction, folded: Paper) -> Tool {
   axis = toward.axis
