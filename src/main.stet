@@ -8,29 +8,56 @@ import terminal
 import extra/term_ui as ui
 import ./game { Game }
 import ./levels { Level }
+import ./save_file { SaveFile }
 import ./view
 
 // Fold the paper and punch it, so that it opens into the target pattern.
 data Options {
-  level: Level = 1,  // start at this level
-  seed: u64?,        // deal the same puzzles each time
+  level: Level?,  // deal a new puzzle at this level
+  seed: u64?,     // practice: deal the same puzzles each time, and save nothing
 }
 
 Options is cli.Cli { level as "--level N", seed as "--seed N" }
 
-data State { game: Game, page: view.Page = view.Page {} }
+data State { game: Game, save: SaveFile, page: view.Page = view.Page {} }
+
+fn State.new(options: Options) -> State {
+  level = options.level else 1
+  if options.seed is some(seed) {
+    return State { game: Game.new(level, seed), save: SaveFile.unused() }
+  }
+
+  (save, resumed) = SaveFile.open(options.level)
+  State { game: resumed else Game.new(level, Random.bytes(8).load_le64(0)), save }
+}
+
+fn State.keep(edit self) {
+  @save.keep(@game)
+  @page.is_saved = @save.is_saved
+}
+
+// A change is saved before the frame that shows it is painted.
+fn play(options: Options) -> ui.Ending {
+  var state = State(options)
+  state.keep()
+  ending = ui.run(edit state, ui.Options { uses_mouse: false }, (edit draft, edit provider) => {
+    needs_saving = with ui.View = edit provider { view.show(edit draft.game, edit draft.page) }
+    if needs_saving { draft.keep() }
+  })
+
+  // This keeps the tool's place, even after a signal.
+  as_cleanup(() => state.keep())
+  ending
+}
 
 // How long the program has to finish after a signal such as SIGTERM.
 const time_to_stop = 5s
 
-// Takes over the terminal, runs the view until it ends, and then puts the terminal back.
-fn run_on_screen(edit state: State) -> ui.Ending {
-  options = ui.Options { uses_mouse: false }
-  (ending, received) = terminal.full_screen(time_to_stop, screen => with ScreenIo = screen.io() {
-    ui.run(edit state, options, (edit draft, edit provider) => with ui.View = edit provider {
-      view.show(edit draft.game, edit draft.page)
-    })
-  })
+// Takes over the terminal, runs the view until it ends, and then puts the terminal back. Without a
+// terminal, the save isn't touched.
+fn run_on_screen(options: Options) -> ui.Ending {
+  (ending, received) =
+    terminal.full_screen(time_to_stop, screen => with ScreenIo = screen.io() { play(options) })
 
   // If a signal stopped the program, it exits by that signal once main has returned.
   if received is some(signal) { Signals.exit_with_signal(signal) }
@@ -39,11 +66,7 @@ fn run_on_screen(edit state: State) -> ui.Ending {
 
 fn main() -> u8 {
   options = cli.read<Options>("fold-and-punch") catch e { return cli.report(e) }
-  var state = State {
-    game: Game.new(options.level, options.seed else Random.bytes(8).load_le64(0)),
-  }
-
-  ending = run_on_screen(edit state) catch e {
+  ending = run_on_screen(options) catch e {
     return io.report(1, "fold-and-punch: can't use the terminal: {e}")
   }
 

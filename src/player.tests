@@ -2,7 +2,7 @@
 import extra/term_ui as ui
 import extra/tui { Frame }
 import ./game { Game }
-import ./grid { Direction }
+import ./grid { Axis, Direction, Move }
 import ./levels { Level }
 import ./view
 
@@ -20,7 +20,7 @@ pub fn Player.new(level: Level, seed: u64 = 0, size: (Int, Int) = (80, 24)) -> P
 pub fn Player.press(edit self, typed: Str) -> Frame {
   @session.send_keys(typed)
   @session.render((edit provider) => with ui.View = edit provider {
-    view.show(edit @state, edit @page)
+    _ = view.show(edit @state, edit @page)
   })
 }
 
@@ -39,6 +39,41 @@ pub fn Player.wait(edit self, time: Duration) -> Frame {
   }
 
   @press("")
+}
+
+// Makes the move from the keyboard, and returns the keys that it took.
+pub fn Player.make(edit self, move: Move) -> Text {
+  var typed = ""
+  if (move is :punch(_)) != (@state.tool.kind is :punch) { @press_noting("\t", edit typed) }
+  match move {
+    :fold(fold) => {
+      @press_noting(arrow(fold.toward), edit typed)
+      @steer(fold.toward.axis, fold.line, edit typed)
+      @press_noting(letter(fold.toward), edit typed)
+    }
+    :punch(place) => {
+      @steer(:x, place.x, edit typed)
+      @steer(:y, place.y, edit typed)
+      @press_noting(" ", edit typed)
+    }
+  }
+
+  typed
+}
+
+// Steers the tool along one axis, with no more presses than the widest sheet needs.
+fn Player.steer(edit self, axis: Axis, to: Int, edit typed: Text) {
+  for _ in 0..9 {
+    at = @state.tool.at.along(axis)
+    if at != to {
+      @press_noting(arrow(if at < to { axis.forward } else { axis.backward }), edit typed)
+    }
+  }
+}
+
+fn Player.press_noting(edit self, key: Str, edit typed: Text) {
+  _ = @press(key)
+  typed.add(key)
 }
 
 // Returns the rows of the record on this screen that aren't all 0, as in "Level 2 0 1, Total 0 1".

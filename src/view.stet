@@ -39,25 +39,34 @@ table fold_key(toward: Direction) -> Char {
 }
 
 // What the screen shows that's no part of the game.
-pub data Page { shows_record: Bool = false }
+pub data Page { shows_record: Bool = false, is_saved: Bool = true }
 
-pub fn show(edit state: Game, edit page: Page) {
+// Returns true if the game has changed in a way that has to be saved at once.
+pub fn show(edit state: Game, edit page: Page) -> Bool {
   if ui.is_pressed(:char('q')) { ui.quit() }
   if ui.is_pressed(:char('r')) { page.shows_record = not page.shows_record }
   if page.shows_record and ui.is_pressed(:escape) { page.shows_record = false }
 
   // An opening waits while the record is shown, so that no win counts before its marks are seen.
   if page.shows_record {
-    draw_record(state.record)
-  } else {
-    play(edit state)
-    draw_game(state)
+    draw_record(state.record, page)
+    return false
   }
+
+  needs_saving = play(edit state)
+  draw_game(state, page)
+  needs_saving
 }
 
-fn play(edit state: Game) {
+// Moving the tool needn't be saved at once, so that an arrow never waits for the disk.
+fn play(edit state: Game) -> Bool {
+  was_solved = state.is_solved()
+  var has_moved = false
   for (key, action) in keys {
-    if ui.is_pressed(key) { state.act(action) }
+    if ui.is_pressed(key) {
+      state.act(action)
+      if action is not :nudge(_) | :swap_tool { has_moved = true }
+    }
   }
 
   if state.swing is not none {
@@ -65,17 +74,19 @@ fn play(edit state: Game) {
   } else if state.stage is :opening(moves) and ui.after("open {moves}", time_between_folds) {
     state.act(:open)
   }
+
+  has_moved or state.is_solved() != was_solved
 }
 
-fn draw_game(state: Game) {
+fn draw_game(state: Game, page: Page) {
   centered_row(header(state))
   ui.canvas((edit frame) => boards.draw(edit frame, state))
   centered_row(message(state))
   centered_row(credit_shown(state) + key_help(move_keys(state)))
-  centered_row(key_help(game_keys(state)))
+  centered_row(save_warning(page) + key_help(game_keys(state)))
 }
 
-fn draw_record(record: Record) {
+fn draw_record(record: Record, page: Page) {
   bold = Style { bold: true }
   centered_row([Run { text: "Your record", style: bold }])
   ui.spacer()
@@ -90,7 +101,7 @@ fn draw_record(record: Record) {
 
   centered_row([Run { text: record_row("Total", credit => "{record.total(credit)}"), style: bold }])
   ui.spacer()
-  centered_row(key_help([("r Esc", "back to the game"), ("q", "quit")]))
+  centered_row(save_warning(page) + key_help([("r Esc", "back to the game"), ("q", "quit")]))
 }
 
 fn record_row(title: Str, cell: fn(Credit) -> Text) -> Text {
@@ -98,6 +109,12 @@ fn record_row(title: Str, cell: fn(Credit) -> Text) -> Text {
 }
 
 fn centered_row(take runs: List<Run>) { ui.styled_text(runs, wraps: false, align: :center) }
+
+// This comes first in its row, so that a narrow terminal doesn't cut it off.
+fn save_warning(page: Page) -> List<Run> {
+  if page.is_saved { return [] }
+  [Run { text: "Not saved   ", style: Style { color: :red, bold: true } }]
+}
 
 fn header(state: Game) -> List<Run> {
   dealt = state.round.puzzle

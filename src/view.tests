@@ -1,34 +1,7 @@
 import extra/tui { Color, Frame }
-import ./grid { Move }
 import ./helpers { pattern }
 import ./levels { Level }
 import ./player { Player, arrow, down, left, letter, record_shown, right, up }
-
-// Steers the tool along one axis, with no more presses than the widest sheet needs.
-fn steer(edit player: Player, axis: grid.Axis, to: Int) {
-  for _ in 0..9 {
-    at = player.state.tool.at.along(axis)
-    if at != to {
-      _ = player.press(arrow(if at < to { axis.forward } else { axis.backward }))
-    }
-  }
-}
-
-fn make(edit player: Player, move: Move) {
-  if (move is :punch(_)) != (player.state.tool.kind is :punch) { _ = player.press("\t") }
-  match move {
-    :fold(fold) => {
-      _ = player.press(arrow(fold.toward))
-      steer(edit player, fold.toward.axis, fold.line)
-      _ = player.press(letter(fold.toward))
-    }
-    :punch(place) => {
-      steer(edit player, :x, place.x)
-      steer(edit player, :y, place.y)
-      _ = player.press(" ")
-    }
-  }
-}
 
 // Waits for any flap to land. The screen is narrow, so that each cell has one row.
 fn screen_after(level: Level, typed: Str) -> Frame {
@@ -129,7 +102,7 @@ test "the marks tell matching, extra and missing holes apart" {
 test "every level can be won from the keyboard, and leads to the next" {
   level = each(1..=last_level)
   var player = Player(level, seed: each(1, 2))
-  for move in copy player.state.round.puzzle.solution.moves { make(edit player, move) }
+  for move in copy player.state.round.puzzle.solution.moves { _ = player.make(move) }
   expect not player.press("").text().contains("Solved")
 
   _ = player.press("\r\r\r\r")
@@ -262,7 +235,7 @@ test "the right holes count only once the paper is open, and a hint then leaves 
 
 // Makes the dealer's moves, opens the paper and waits for the marks.
 fn solve(edit player: Player) -> Text {
-  for move in copy player.state.round.puzzle.solution.moves { make(edit player, move) }
+  for move in copy player.state.round.puzzle.solution.moves { _ = player.make(move) }
   player.press("\r\r\r\r\r").text()
 }
 

@@ -28,6 +28,8 @@ fn main() {
     rows: 24,
     columns: 80,
     input_permit: exec.any_input(),
+    // The script starts in an empty folder, and must never touch the real save.
+    settings: [exec.EnvVar { name: "XDG_STATE_HOME", value: "state" }],
   }
 
   :started(child) = exec.start(program, options) else panic("it didn't start")

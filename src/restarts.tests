@@ -1,0 +1,202 @@
+// Runs whole copies of the game on a simulated machine, to see what's kept between them.
+import bytes
+import unix
+import extra/tui
+import server/scenarios { HostProcess, read_file_bytes, start_command, wait }
+import ./game { Game, SavedGame }
+import ./main
+import ./player { Player, left, record_shown, right, up }
+
+const folder = "/state/fold-and-punch"
+const save_path = "{folder}/save"
+
+// A frame waits for its save, and each call to the simulated disk takes a little time.
+const time_to_save = 100ms
+
+fn on_machine(scene: fn()) {
+  scenarios.run(main.main, autostart: false, settings: ["XDG_STATE_HOME=/state"], scene)
+}
+
+fn start(arguments: Str = "") -> HostProcess {
+  game = start_command(arguments, has_terminal: true)
+  wait(2 * time_to_save)
+  game
+}
+
+fn screen(game: HostProcess) -> Text {
+  var pane = tui.Pane.new(80, 24, 0)
+  _ = pane.push(game.terminal_output().bytes)
+  pane.frame(0).text()
+}
+
+// Returns the screen once a flap has had time to land.
+fn press(game: HostProcess, keys: Str, time: Duration = 600ms) -> Text {
+  game.type_text(keys)
+  wait(time)
+  screen(game)
+}
+
+fn quit(game: HostProcess, last_keys: Str = "") {
+  game.type_text("{last_keys}q")
+  expect game.wait_for_exit(5s) == 0
+}
+
+fn restart(game: HostProcess, last_keys: Str = "") -> HostProcess {
+  quit(game, last_keys)
+  start()
+}
+
+fn record_of(game: HostProcess) -> Text {
+  shown = record_shown(press(game, "r", time_to_save))
+  _ = press(game, "r", time_to_save)
+  shown
+}
+
+// Returns the keys that make the holes of the saved puzzle, which has to be flat.
+fn winning_keys() -> Text {
+  contents = read_file_bytes(save_path) else panic("there's no save")
+  saved = bytes.try_decode<SavedGame>(contents[4..]) else panic("the save is damaged")
+  var player = Player(1)
+  player.state = Game.resumed(saved) else panic("the save is refused")
+  var keys = ""
+  for move in copy player.state.round.puzzle.solution.moves { keys.add(player.make(move)) }
+  keys
+}
+
+test "a restart carries on with the same paper and tool, and undo goes on working" with scenarios {
+  on_machine(() => {
+    first = start("--level 4")
+    flat = screen(first)
+    folded = press(first, "a")
+    before = press(first, "  {left}")
+    expect before.contains("Level 4 of 12    Folds ◆ ◇    Punches ● ● ○")
+
+    game = restart(first)
+    expect screen(game) == before and not before.contains("Not saved")
+    expect press(game, "u\t").contains("Folds ◆ ◇    Punches ● ● ●")
+    expect press(game, "u") == flat and flat != folded
+    expect press(game, "u").contains("There's nothing to undo.")
+  })
+}
+
+test "a win stays unaided after a later hint and a restart" with scenarios {
+  on_machine(() => {
+    first = start()
+    expect press(first, "{winning_keys()}\r").contains("Solved!")
+    expect record_of(first) == "Level 1 1 0, Total 1 0"
+    solved = press(first, "uh\r")
+
+    game = restart(first)
+    expect screen(game) == solved and solved.contains("Counts as unaided.")
+    expect record_of(game) == "Level 1 1 0, Total 1 0"
+    expect press(game, "n").contains("Level 2 of 12")
+  })
+}
+
+test "the same puzzle comes next after a restart, and its hint is remembered" with scenarios {
+  on_machine(() => {
+    first = start()
+    dealt = press(first, "]")
+    game = restart(first, "hu")
+    expect screen(game).contains("Level 1 of 12")
+    expect press(game, "]") == dealt
+    expect press(game, "{winning_keys()}\r", 2s).contains("Counts as with hints.")
+    expect record_of(game) == "Level 2 0 1, Total 0 1"
+  })
+}
+
+test "a kill loses no move, and an opening finishes after a restart" with scenarios {
+  on_machine(() => {
+    first = start("--level 12")
+    for _ in 0..8 {
+      (_, some(hint)) =
+        press(first, "h", time_to_save).cut_text("Hint: press ") else panic("there's no hint")
+      _ = press(first, if hint.starts_with("Space") { " " } else { hint[..1] }, time_to_save)
+    }
+
+    before = press(first, "")
+    first.signal(:kill)
+    second = start()
+    expect screen(second) == before and before.contains("Folds ◇ ◇ ◇ ◇    Punches ○ ○ ○ ○")
+
+    third = restart(second, "\r")
+    expect screen(third).contains("Opening the paper")
+    expect press(third, "", 3s).contains("Counts as with hints.")
+    expect record_of(third) == "Level 12 0 1, Total 0 1"
+    expect record_of(restart(third)) == "Level 12 0 1, Total 0 1"
+  })
+}
+
+test "a kill or a hangup loses no hint, undo, change of puzzle or win" with scenarios {
+  on_machine(() => {
+    var game = start()
+    signal = each(unix.SignalKind.kill, unix.SignalKind.hup)
+    for keys in ["{winning_keys()}\r", "n", "h", "a", "u", "]"] {
+      before = press(game, keys)
+      game.signal(signal)
+      expect game.wait_for_exit(5s) is not none
+      game = start()
+      expect screen(game) == before
+    }
+
+    // A win that's counted as its flap lands is saved then, so leaving it at startup keeps it.
+    expect press(game, "{winning_keys()}\r").contains("Solved!")
+    game.signal(signal)
+    expect game.wait_for_exit(5s) is not none
+    expect record_of(start("--level 9")) == "Level 1 1 0, Level 3 1 0, Total 2 0"
+  })
+}
+
+test "a hangup keeps the tool's place" with scenarios {
+  on_machine(() => {
+    first = start()
+    before = press(first, "\t{left}")
+    first.signal(:hup)
+    expect first.wait_for_exit(5s) is not none
+    expect screen(start()) == before
+  })
+}
+
+test "--seed leaves the save alone, and --level leaves the saved puzzle for a new one"
+    with scenarios {
+  on_machine(() => {
+    first = start("--level 4")
+    folded = press(first, "a")
+    quit(first)
+    saved = read_file_bytes(save_path)
+
+    practice = start("--level 1 --seed 1")
+    expect screen(practice).contains("Not saved")
+    solved = press(practice, "a{right} {up} \r")
+    expect solved.contains("4 matching")
+      and solved.contains("Solved!")
+      and solved.contains("Not saved")
+    expect record_of(practice) == "Level 1 1 0, Total 1 0"
+    expect press(practice, "r").contains("Not saved")
+    quit(practice)
+    expect read_file_bytes(save_path) == saved
+
+    game = start("--level 9")
+    expect screen(game).contains("Level 9 of 12    Folds ◆ ◆ ◆    Punches ● ● ●")
+    expect record_of(game) == "" and press(game, "u") == folded
+  })
+}
+
+test "undo reaches the last 50 puzzles after a restart" with scenarios {
+  on_machine(() => {
+    first = start()
+    var screens: List<Text> = [screen(first)]
+    for _ in 0..60 { screens.push(press(first, "n", time_to_save)) }
+
+    game = restart(first)
+    for back in 1..=50 { expect press(game, "u", time_to_save) == screens[60 - back] }
+  })
+}
+
+test "without XDG_STATE_HOME, the save is under the home folder" with scenarios {
+  unset = each("OTHER=", "XDG_STATE_HOME=")
+  scenarios.run(main.main, autostart: false, settings: ["HOME=/home/me", unset], () => {
+    quit(start())
+    expect read_file_bytes("/home/me/.local/state/fold-and-punch/save") is not none
+  })
+}
