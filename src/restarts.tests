@@ -1,8 +1,12 @@
 // Runs whole copies of the game on a simulated machine, to see what's kept between them.
 import bytes
+import random
 import unix
 import extra/tui
-import server/scenarios { HostProcess, read_file_bytes, start_command, wait }
+import server/scenarios {
+  HostProcess, main_host, read_file_bytes, remove_file, set_disk_fault, start_command, wait,
+  write_file,
+}
 import ./game { Game, SavedGame }
 import ./main
 import ./player { Player, left, record_shown, right, up }
@@ -52,10 +56,15 @@ fn record_of(game: HostProcess) -> Text {
   shown
 }
 
+fn follow_hint(game: HostProcess) -> Text {
+  shown = press(game, "h", time_to_save)
+  (_, some(hint)) = shown.cut_text("Hint: press ") else panic("there's no hint")
+  press(game, if hint.starts_with("Space") { " " } else { hint[..1] }, time_to_save)
+}
+
 // Returns the keys that make the holes of the saved puzzle, which has to be flat.
 fn winning_keys() -> Text {
-  contents = read_file_bytes(save_path) else panic("there's no save")
-  saved = bytes.try_decode<SavedGame>(contents[4..]) else panic("the save is damaged")
+  saved = bytes.try_decode<SavedGame>(save_contents()[4..]) else panic("the save is damaged")
   var player = Player(1)
   player.state = Game.resumed(saved) else panic("the save is refused")
   var keys = ""
@@ -108,12 +117,7 @@ test "the same puzzle comes next after a restart, and its hint is remembered" wi
 test "a kill loses no move, and an opening finishes after a restart" with scenarios {
   on_machine(() => {
     first = start("--level 12")
-    for _ in 0..8 {
-      (_, some(hint)) =
-        press(first, "h", time_to_save).cut_text("Hint: press ") else panic("there's no hint")
-      _ = press(first, if hint.starts_with("Space") { " " } else { hint[..1] }, time_to_save)
-    }
-
+    for _ in 0..8 { _ = follow_hint(first) }
     before = press(first, "")
     first.signal(:kill)
     second = start()
@@ -198,5 +202,140 @@ test "without XDG_STATE_HOME, the save is under the home folder" with scenarios 
   scenarios.run(main.main, autostart: false, settings: ["HOME=/home/me", unset], () => {
     quit(start())
     expect read_file_bytes("/home/me/.local/state/fold-and-punch/save") is not none
+  })
+}
+
+fn save_contents() -> List<u8> { read_file_bytes(save_path) else panic("there's no save") }
+
+fn expect_set_aside(contents: [u8], name: Str) {
+  write_file(save_path, contents)
+  game = start()
+  shown = screen(game)
+  expect shown.contains("Level 1 of 12") and shown.contains("set aside as {name}.")
+  expect not shown.contains("Not saved") and record_of(game) == ""
+  expect not press(game, "a").contains("set aside")
+  quit(game)
+  expect read_file_bytes("{folder}/{name}") == copy contents
+}
+
+test "each damaged save is set aside under its own name" with scenarios {
+  on_machine(() => {
+    first = start()
+    expect press(first, "{winning_keys()}\r").contains("Solved!")
+    quit(first)
+    half = copy save_contents()[..save_contents().size / 2]
+    expect_set_aside(half, "damaged-1")
+
+    var rng = random.new(0)
+    expect_set_aside(rng.bytes(save_contents().size), "damaged-2")
+    expect_set_aside([], "damaged-3")
+    expect read_file_bytes("{folder}/damaged-1") == half
+  })
+}
+
+test "a save that's damaged during a run is set aside too" with scenarios {
+  on_machine(() => {
+    game = start()
+    write_file(save_path, "oops")
+    expect press(game, "a").contains("set aside as damaged-1.")
+    expect read_file_bytes("{folder}/damaged-1") == copy "oops".bytes
+    expect screen(restart(game)).contains("Folds ◇")
+  })
+}
+
+test "a save that can't be read is left alone for the whole run" with scenarios {
+  on_machine(() => {
+    quit(start("--level 4"))
+    saved = save_contents()
+    main_host().edit_disk(disk => disk.denied = [save_path])
+    game = start()
+    expect screen(game).contains("Level 1 of 12") and screen(game).contains("can't be read")
+
+    main_host().edit_disk(disk => disk.denied = [])
+    expect press(game, "a").contains("Not saved")
+    quit(game)
+    expect save_contents() == saved
+  })
+}
+
+test "play goes on while the disk fails, and the next move or quitting tries again" with scenarios {
+  on_machine(() => {
+    game = start("--level 4")
+    saved = save_contents()
+    set_disk_fault(each(scenarios.DiskFault.full, scenarios.DiskFault.error))
+    failed = press(game, "a")
+    expect failed.contains("Not saved") and failed.contains("Folds ◆ ◇")
+    expect press(game, left).contains("Not saved") and save_contents() == saved
+
+    set_disk_fault(:ok)
+    if each(true, false) {
+      expect not press(game, "h").contains("Not saved")
+      game.signal(:kill)
+    } else {
+      quit(game)
+    }
+
+    expect screen(start()).contains("Folds ◆ ◇")
+  })
+}
+
+test "a write that fails after it has replaced the save is tried again" with scenarios {
+  on_machine(() => {
+    game = start()
+    saved = save_contents()
+    set_disk_fault(:error_after(1))
+    expect press(game, "a").contains("Not saved") and save_contents() != saved
+    set_disk_fault(:ok)
+    expect not press(game, " ").contains("Not saved")
+  })
+}
+
+test "the game can be won if the state folder is a plain file, and is saved once it's gone"
+    with scenarios {
+  on_machine(() => {
+    write_file("/state", "plain")
+    game = start()
+    expect screen(game).contains("Not saved")
+    for _ in 0..3 { expect follow_hint(game).contains("Not saved") }
+
+    solved = press(game, "\r")
+    expect solved.contains("Solved!") and solved.contains("Not saved")
+    if each(true, false) { return quit(game) }
+
+    remove_file("/state")
+    expect not press(game, "n").contains("Not saved")
+    expect record_of(restart(game)) == "Level 1 0 1, Total 0 1"
+  })
+}
+
+test "a save that turns up during a run isn't written over" with scenarios {
+  on_machine(() => {
+    quit(start("--level 4"))
+    saved = save_contents()
+    remove_file(save_path)
+    game = start()
+    write_file(save_path, saved)
+    expect press(game, "a").contains("Not saved")
+    quit(game)
+    expect save_contents() == saved
+  })
+}
+
+test "a kill or a power cut at any moment of a save leaves the old game or the new" with scenarios {
+  on_machine(() => {
+    game = start("--level 4")
+    game.type_text("a")
+    wait(2ms * each(0..20))
+    was_shown = screen(game).contains("Folds ◆ ◇")
+    if each(true, false) {
+      game.signal(:kill)
+    } else {
+      main_host().power_loss()
+      main_host().start()
+    }
+
+    shown = screen(start())
+    expect shown.contains("Level 4 of 12") and not shown.contains("Not saved")
+    if was_shown { expect shown.contains("Folds ◆ ◇") }
   })
 }

@@ -9,9 +9,18 @@ import ./levels { Level }
 pub type SaveFile {
   // This is none if this run never writes.
   folder: Path? = none,
+  // What the file may hold because this run read it or wrote it.
+  known: List<List<u8>> = [],
   // Whether the file holds the game that was last given to `keep`.
   pub readonly is_saved: Bool = false,
+  trouble: Trouble? = none,
 }
+
+// What the player has to be told about a save that couldn't be played.
+pub type Trouble = unreadable | damaged | set_aside(name: Text)
+
+// The file holds a game that this run hasn't seen.
+type SavedElsewhere {}
 
 // For a game that isn't saved.
 pub fn SaveFile.unused() -> SaveFile { SaveFile {} }
@@ -19,18 +28,50 @@ pub fn SaveFile.unused() -> SaveFile { SaveFile {} }
 // Returns the save, and the game that it holds, if there's one to play.
 pub fn SaveFile.open(new_level: Level?) -> (SaveFile, Game?) {
   folder = (state_folder() catch _ { none }) else return (SaveFile.unused(), none)
-  contents = read(folder) catch _ { return (SaveFile.unused(), none) }
-  found = contents else return (SaveFile { folder }, none)
-  game = decode(found, new_level) else return (SaveFile.unused(), none)
-  (SaveFile { folder }, game)
+  var save = SaveFile { folder }
+  contents = read(folder) catch _ { return (SaveFile { trouble: :unreadable }, none) }
+  found = contents else return (save, none)
+  game = decode(found, new_level)
+  if game is none { save.trouble = :damaged } else { save.known = [found] }
+  (save, game)
 }
 
+// Returns each trouble only once.
+pub fn SaveFile.take_trouble(edit self) -> Trouble? { @trouble.take() }
+
 pub fn SaveFile.keep(edit self, game: Game) {
-  folder = @folder else return
+  folder = copy @folder else return
   @is_saved = false
-  io.make_folders(folder) catch _ { return }
-  io.save("{folder}/save", encode(game)) catch _ { return }
+  @write(folder, encode(game)) catch _ { return }
   @is_saved = true
+}
+
+fn SaveFile.write(edit self, folder: Path, contents: [u8]) {
+  if not io.exists(folder) { io.make_folders(folder) }
+  match read(folder) {
+    none => @known = []
+    some(found) if @known.has(found) => @known = [found]
+    some(found) if decode(found) is none => @trouble = :set_aside(set_aside(folder))
+    some(_) => fail SavedElsewhere {}
+  }
+
+  // Even a write that fails may have replaced the file.
+  @known.push(contents)
+  io.save("{folder}/save", contents)
+}
+
+// Renames the save to the first name that's free, and returns that name.
+fn set_aside(folder: Path) -> Text {
+  var number = 0
+  loop {
+    number += 1
+    name = "damaged-{number}"
+    io.rename_new("{folder}/save", "{folder}/{name}") catch io.Error { reason: :exists, .. } {
+      continue
+    }
+
+    return name
+  }
 }
 
 fn state_folder() -> Path? {

@@ -7,6 +7,7 @@ import ./grid { Direction }
 import ./levels { last_level, plan_for }
 import ./record { Credit, Record }
 import ./round { Mark }
+import ./save_file { Trouble }
 
 const time_between_frames = 25ms
 const time_between_folds = 400ms
@@ -39,7 +40,12 @@ table fold_key(toward: Direction) -> Char {
 }
 
 // What the screen shows that's no part of the game.
-pub data Page { shows_record: Bool = false, is_saved: Bool = true }
+pub data Page {
+  shows_record: Bool = false,
+  is_saved: Bool = true,
+  // This takes the message's place until the next of the game's keys.
+  trouble: Trouble? = none,
+}
 
 // Returns true if the game has changed in a way that has to be saved at once.
 pub fn show(edit state: Game, edit page: Page) -> Bool {
@@ -53,17 +59,18 @@ pub fn show(edit state: Game, edit page: Page) -> Bool {
     return false
   }
 
-  needs_saving = play(edit state)
+  needs_saving = play(edit state, edit page)
   draw_game(state, page)
   needs_saving
 }
 
 // Moving the tool needn't be saved at once, so that an arrow never waits for the disk.
-fn play(edit state: Game) -> Bool {
+fn play(edit state: Game, edit page: Page) -> Bool {
   was_solved = state.is_solved()
   var has_moved = false
   for (key, action) in keys {
     if ui.is_pressed(key) {
+      page.trouble = none
       state.act(action)
       if action is not :nudge(_) | :swap_tool { has_moved = true }
     }
@@ -81,7 +88,9 @@ fn play(edit state: Game) -> Bool {
 fn draw_game(state: Game, page: Page) {
   centered_row(header(state))
   ui.canvas((edit frame) => boards.draw(edit frame, state))
-  centered_row(message(state))
+  centered_row(
+    if page.trouble is some(trouble) { trouble_message(trouble) } else { message(state) }
+  )
   centered_row(credit_shown(state) + key_help(move_keys(state)))
   centered_row(save_warning(page) + key_help(game_keys(state)))
 }
@@ -147,6 +156,16 @@ fn message(state: Game) -> List<Run> {
     :open if state.shows_marks() => verdict(state)
     :opening(_) | :open => [Run { text: "Opening the paper" }]
   }
+}
+
+fn trouble_message(trouble: Trouble) -> List<Run> {
+  text: Text = match trouble {
+    :unreadable => "Your save can't be read, so it's left alone and this is a new game."
+    :damaged => "Your save is damaged, so it's left alone and this is a new game."
+    :set_aside(name) => "Your save was damaged, so it was set aside as {name}."
+  }
+
+  [Run { text, style: Style { color: :yellow } }]
 }
 
 fn verdict(state: Game) -> List<Run> {
