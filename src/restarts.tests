@@ -339,3 +339,51 @@ test "a kill or a power cut at any moment of a save leaves the old game or the n
     if was_shown { expect shown.contains("Folds ◆ ◇") }
   })
 }
+
+test "a second copy begins from the save, and never writes it" with scenarios {
+  on_machine(() => {
+    first = start()
+    folded = press(first, "a")
+    second = start(each("", "--level 3"))
+    if second.words().has("3") { _ = press(second, "u") }
+    expect screen(second).contains("Not saved")
+      and screen(second).lines()[..23] == folded.lines()[..23]
+    expect press(second, "]").contains("Level 2 of 12")
+
+    quit(first)
+    expect press(second, "a").contains("Not saved")
+    expect screen(restart(second)) == folded and not folded.contains("Not saved")
+  })
+}
+
+test "a second copy doesn't set a damaged save aside" with scenarios {
+  on_machine(() => {
+    _ = start()
+    write_file(save_path, "oops")
+    second = start()
+    expect screen(second).contains("damaged, so it's left alone")
+      and screen(second).contains("Not saved")
+    quit(second, "a")
+    expect save_contents() == "oops".bytes
+  })
+}
+
+test "of copies that start and play at once, just one is saved" with scenarios {
+  on_machine(() => {
+    copies = [2, 4, 6].map(level => start_command("--level {level}", has_terminal: true))
+    wait(1s)
+    for game in copies { game.type_text("ah") }
+    wait(1s)
+    saved = copies.map(game => screen(game)).filter(shown => not shown.contains("Not saved"))
+    for game in copies { game.type_text("q") }
+    for game in copies { expect game.wait_for_exit(5s) == 0 }
+    expect saved == [screen(start())]
+  })
+}
+
+test "practice doesn't keep another copy from saving" with scenarios {
+  on_machine(() => {
+    _ = start("--seed 1")
+    expect not screen(start()).contains("Not saved")
+  })
+}

@@ -22,6 +22,25 @@ pub type Trouble = unreadable | damaged | set_aside(name: Text)
 // The file holds a game that this run hasn't seen.
 type SavedElsewhere {}
 
+// The lock on the save's folder, which keeps other copies from writing there. It's kept apart from
+// SaveFile, since the view is given a copy of that for each event, and a lock can't be copied.
+shared port FolderLock = LockHolder { hold, is_held }
+
+default FolderLock = LockHolder {}
+
+type LockHolder { lock: io.Lock? = none }
+
+fn LockHolder.hold(edit self, take lock: io.Lock) { @lock = lock }
+
+fn LockHolder.is_held(self) -> Bool { @lock is not none }
+
+// Fails with `busy` if another copy has the folder. It's made again if it's removed during a run.
+fn lock_folder(folder: Path) {
+  if FolderLock.is_held() and io.exists(folder) { return }
+  io.make_folders(folder)
+  FolderLock.hold(io.lock("{folder}/", wait: 0s))
+}
+
 // For a game that isn't saved.
 pub fn SaveFile.unused() -> SaveFile { SaveFile {} }
 
@@ -29,6 +48,12 @@ pub fn SaveFile.unused() -> SaveFile { SaveFile {} }
 pub fn SaveFile.open(new_level: Level?) -> (SaveFile, Game?) {
   folder = (state_folder() catch _ { none }) else return (SaveFile.unused(), none)
   var save = SaveFile { folder }
+
+  // A second copy never writes. After any other failure, each write tries for the lock again.
+  lock_folder(folder) catch e {
+    if e.reason is :busy { save.folder = none }
+  }
+
   contents = read(folder) catch _ { return (SaveFile { trouble: :unreadable }, none) }
   found = contents else return (save, none)
   game = decode(found, new_level)
@@ -47,7 +72,7 @@ pub fn SaveFile.keep(edit self, game: Game) {
 }
 
 fn SaveFile.write(edit self, folder: Path, contents: [u8]) {
-  if not io.exists(folder) { io.make_folders(folder) }
+  lock_folder(folder)
   match read(folder) {
     none => @known = []
     some(found) if @known.has(found) => @known = [found]
