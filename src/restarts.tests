@@ -308,6 +308,20 @@ test "the game can be won if the state folder is a plain file, and is saved once
   })
 }
 
+test "a save that's out of reach for a while is written again once it's back" with scenarios {
+  on_machine(() => {
+    game = start()
+    saved = save_contents()
+    remove_file(save_path)
+    set_disk_fault(:full)
+    expect press(game, "ahu").contains("Not saved")
+
+    set_disk_fault(:ok)
+    write_file(save_path, saved)
+    expect not press(game, "a").contains("Not saved")
+  })
+}
+
 test "a save that turns up during a run isn't written over" with scenarios {
   on_machine(() => {
     quit(start("--level 4"))

@@ -9,8 +9,10 @@ import ./levels { Level }
 pub type SaveFile {
   // This is none if this run never writes.
   folder: Path? = none,
-  // What the file may hold because this run read it or wrote it.
-  known: List<List<u8>> = [],
+  // What this run last knew the file to hold.
+  last_good: List<u8>? = none,
+  // Even a write that fails may have replaced the file.
+  last_tried: List<u8>? = none,
   // Whether the file holds the game that was last given to `keep`.
   pub readonly is_saved: Bool = false,
   trouble: Trouble? = none,
@@ -57,7 +59,7 @@ pub fn SaveFile.open(new_level: Level?) -> (SaveFile, Game?) {
   contents = read(folder) catch _ { return (SaveFile { trouble: :unreadable }, none) }
   found = contents else return (save, none)
   game = decode(found, new_level)
-  if game is none { save.trouble = :damaged } else { save.known = [found] }
+  if game is none { save.trouble = :damaged } else { save.last_good = found }
   (save, game)
 }
 
@@ -71,18 +73,18 @@ pub fn SaveFile.keep(edit self, game: Game) {
   @is_saved = true
 }
 
-fn SaveFile.write(edit self, folder: Path, contents: [u8]) {
+fn SaveFile.write(edit self, folder: Path, contents: List<u8>) {
   lock_folder(folder)
   match read(folder) {
-    none => @known = []
-    some(found) if @known.has(found) => @known = [found]
+    none => {}
+    some(found) if @last_good == found or @last_tried == found => @last_good = found
     some(found) if decode(found) is none => @trouble = :set_aside(set_aside(folder))
     some(_) => fail SavedElsewhere {}
   }
 
-  // Even a write that fails may have replaced the file.
-  @known.push(contents)
+  @last_tried = contents
   io.save("{folder}/save", contents)
+  @last_good = contents
 }
 
 // Renames the save to the first name that's free, and returns that name.
@@ -106,10 +108,12 @@ fn state_folder() -> Path? {
 
 // Returns none if there's no save.
 fn read(folder: Path) -> List<u8>? {
-  io.read("{folder}/save") catch e {
-    if e.reason is :missing | :not_folder { return none }
-    fail e
-  }
+  path: Path = "{folder}/save"
+  found = try io.stat(path)
+
+  // Reading a pipe would wait forever.
+  if found.kind is not :file { fail io.error(path, :not_file) }
+  io.read(path)
 }
 
 // A checksum comes first, since a changed byte may still spell a game that the rules allow.
