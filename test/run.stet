@@ -1,26 +1,18 @@
 // Types into the built program, PROGRAM, on a terminal of its own, and checks what it draws.
 //
-// It wins a puzzle on the largest sheet by following the hints.
+// It wins a puzzle on the largest sheet by following the hints, with the largest history that a
+// save keeps, a second copy, a kill and a restart on the way.
 import exec
-import net
+import file_details
+import io
 import settings
 import tasks
 import extra/tui
 
-// Plays the program's output on `screen`, which is a terminal emulator, until a whole frame passes
-// the test.
-fn wait_until(terminal: net.Conn, edit screen: tui.Pane, is_ready: fn(Str) -> Bool) {
-  while screen.is_updating() or not is_ready(screen.frame(0).text()) {
-    output = tasks.limit_waits(10s, () => terminal.next()) catch _ { none }
-    _ = screen.push(output else panic("it stopped at {screen.frame(0).text()}"))
-  }
-}
+// A running copy of the game. Its output is played on `screen`, which is a terminal emulator.
+type Running { child: exec.Child, screen: tui.Pane }
 
-fn wait_for(terminal: net.Conn, edit screen: tui.Pane, text: Str) {
-  wait_until(terminal, edit screen, shown => shown.contains(text))
-}
-
-fn main() {
+fn start() -> Running {
   program = settings.program("PROGRAM") else panic("PROGRAM isn't set")
   options = exec.Start {
     input: :terminal,
@@ -33,32 +25,95 @@ fn main() {
   }
 
   :started(child) = exec.start(program, options) else panic("it didn't start")
-  terminal = Exec.stream(child, :input) else panic("it has no terminal")
-  var screen = tui.Pane.new(80, 24, 0)
-  wait_for(terminal, edit screen, "Level 1 of 12")
-  terminal.add("]".repeat(11).bytes)
-  wait_for(terminal, edit screen, "Level 12 of 12")
+  var game = Running { child, screen: tui.Pane.new(80, 24, 0) }
+  game.wait_for("q quit")
+  game
+}
+
+fn Running.shown(self) -> Text { @screen.frame(0).text() }
+
+// Waits until a whole frame passes the test.
+fn Running.wait_until(edit self, is_ready: fn(Str) -> Bool) {
+  while @screen.is_updating() or not is_ready(@shown()) {
+    output = @next_output() catch _ { none }
+    _ = @screen.push(output else panic("it stopped at {@shown()}"))
+  }
+}
+
+fn Running.wait_for(edit self, text: Str) { @wait_until(shown => shown.contains(text)) }
+
+fn Running.press(self, keys: Str) {
+  terminal = Exec.stream(@child, :input) else panic("it has no terminal")
+  terminal.add(keys.bytes)
+}
+
+// Returns none at the end of the output.
+fn Running.next_output(self) -> List<u8>? {
+  terminal = Exec.stream(@child, :input) else panic("it has no terminal")
+  tasks.limit_waits(30s, () => terminal.next())
+}
+
+fn Running.quit(self) {
+  @press("q")
+
+  // Read to the end, since it can't end while the terminal's buffer is full.
+  while @next_output() is not none {}
+  if not exec.wait_for_end(@child) is :exited(0) { panic("it didn't end cleanly") }
+}
+
+fn make_holes_until_killed() {
+  var game = start()
+  game.wait_for("Level 1 of 12")
+  game.press("]".repeat(10) + "n".repeat(60) + "]")
+  game.wait_for("Level 12 of 12")
 
   // The level has four folds and four punches.
   for _ in 0..8 {
-    terminal.add("h".bytes)
-    wait_for(terminal, edit screen, "Hint: press ")
-    (_, some(hint)) = screen.frame(0).text().cut_text("Hint: press ") else panic("the hint is gone")
-    terminal.add(if hint.starts_with("Space") { " ".bytes } else { hint.bytes[..1] })
-    wait_until(terminal, edit screen, shown => not shown.contains("Hint:"))
+    game.press("h")
+    game.wait_for("Hint: press ")
+    (_, some(hint)) = game.shown().cut_text("Hint: press ") else panic("the hint is gone")
+    game.press(if hint.starts_with("Space") { " " } else { hint[..1] })
+    game.wait_until(shown => not shown.contains("Hint:"))
   }
 
-  terminal.add("\r".bytes)
-  wait_for(terminal, edit screen, "Solved")
+  _ = Exec.signal(game.child, :kill, false)
+  _ = exec.wait_for_end(game.child)
+}
+
+fn win_after_a_restart() {
+  var game = start()
+  game.wait_for("Folds ◇ ◇ ◇ ◇    Punches ○ ○ ○ ○")
+
+  var second = start()
+  second.wait_for("Not saved")
+  second.press("[")
+  second.wait_for("Level 11 of 12")
+  second.quit()
+
+  game.press("\r")
+  game.wait_for("Solved")
+  game.press("n")
+  game.wait_until(shown => not shown.contains("Solved") and not shown.contains("Not saved"))
+  game.quit()
 
   // Undo comes back to it after a new puzzle.
-  terminal.add("n".bytes)
-  wait_until(terminal, edit screen, shown => not shown.contains("Solved"))
-  terminal.add("u".bytes)
-  wait_for(terminal, edit screen, "Solved")
-  terminal.add("q".bytes)
+  game = start()
+  game.press("u")
+  game.wait_for("Solved")
+  game.wait_for("Counts as with hints.")
+  game.quit()
+}
 
-  // Read to the end, since it can't end while the terminal's buffer is full.
-  while tasks.limit_waits(10s, () => terminal.next()) is not none {}
-  if not exec.wait_for_end(child) is :exited(0) { panic("it didn't end cleanly") }
+fn start_with_a_pipe_for_a_save() {
+  io.remove("state/fold-and-punch/save")
+  file_details.make_pipe("state/fold-and-punch/save", 0o600)
+  var game = start()
+  game.wait_for("can't be read")
+  game.quit()
+}
+
+fn main() {
+  make_holes_until_killed()
+  win_after_a_restart()
+  start_with_a_pipe_for_a_save()
 }
