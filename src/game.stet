@@ -3,11 +3,11 @@ import bytes { Bytes }
 import random { Rng }
 import ./grid { Cell, Direction, Fold, Move }
 import ./hint { Hint, hint_for, is_right }
-import ./levels { Level, deal, last_level, puzzle_from }
+import ./levels { Level, deal, fits_level, last_level, puzzle_from }
 import ./paper { Paper }
 import ./puzzle { Puzzle, looks_like }
 import ./real_paper { makes_hole }
-import ./record { Credit, PuzzleId, Record, Standing }
+import ./record { Credit, PuzzleId, Record, Standing, keeps_counts }
 import ./round { Refusal, Round, has_target, is_allowed }
 import ./swing { Swing }
 import ./tool { Kind, Tool }
@@ -31,6 +31,9 @@ pub type Game {
 }
   claim @past_tools.size == @round.paper.moves.size
   claim every left in @left_behind { left.past_tools.size == left.round.paper.moves.size }
+
+  // No key ever lowers a count.
+  claim every method { keeps_counts(old @record, @record) }
 
 // All that undo gives back. With the same `rng`, the next puzzle is the one that it would have
 // been.
@@ -102,6 +105,7 @@ fn Game.count_any_win(edit self) {
 
 pub fn Game.advance_swing(edit self) {
   claim identical(self, Game { ..old self, swing: @swing, record: @record })
+  claim is_recorded(old @record, self, was_hinted: false)
 
   if @swing is some(flap) { @swing = flap.advanced() }
   @count_any_win()
@@ -146,6 +150,23 @@ pub fn Game.act(edit self, action: Action) {
       and if advice is :make(move) { move_made(self, action_for(move)) == move }
   }
 
+  // The record takes in each hint and each win, and changes in no other way.
+  claim is_recorded(old @record, self, was_hinted: @notice is some(:hint(_)))
+
+  // Nobody loses a count or gets one for nothing, and a hint can't be hidden.
+  claim every id, was in old @record.standings {
+    now = @record.standings.get(id)
+    if was is :hinted { now is some(:hinted | :solved(:with_hints)) } else { now == was }
+  }
+
+  claim every id, now in @record.standings {
+    if now is :solved(_) and (old @record.standings).get(id) != now {
+      id.is_for(@level, @round.puzzle)
+        and @stage is :open
+        and has_target(@round.puzzle, @round.paper.moves)
+    }
+  }
+
   @notice = none
   @swing = none
   match action {
@@ -163,6 +184,27 @@ pub fn Game.act(edit self, action: Action) {
   }
 
   @count_any_win()
+}
+
+// The game's record is the one from before, with any hint or win on the puzzle that's now shown.
+spec fn is_recorded(before: Record, game: Game, was_hinted: Bool) -> Bool {
+  every id: PuzzleId {
+    was = before.standings.get(id)
+    now = game.record.standings.get(id)
+    match was {
+      _ if not id.is_for(game.level, game.round.puzzle) => now == was
+      none if was_hinted => now is some(:hinted)
+      none if shows_win(game) => now is some(:solved(:unaided))
+      some(:hinted) if shows_win(game) => now is some(:solved(:with_hints))
+      else => now == was
+    }
+  }
+}
+
+spec fn shows_win(game: Game) -> Bool {
+  game.stage is :open
+    and game.swing is none
+    and has_target(game.round.puzzle, game.round.paper.moves)
 }
 
 spec fn move_made(game: Game, action: Action) -> Move? {

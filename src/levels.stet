@@ -61,6 +61,15 @@ spec fn needs_every_move(puzzle: Puzzle) -> Bool {
   }
 }
 
+// The puzzle has its level's sheet and limits, and is as good as one that's dealt.
+pub spec fn fits_level(puzzle: Puzzle, level: Level) -> Bool {
+  puzzle.solution.sheet == plan_for(level).sheet
+    and folds_in(puzzle.solution.moves) == plan_for(level).folds
+    and punches_in(puzzle.solution.moves) == plan_for(level).punches
+    and is_sparse(puzzle)
+    and needs_every_move(puzzle)
+}
+
 // Some levels have only a few dozen targets, so chance alone would often repeat the previous one.
 pub fn deal(level: Level, edit rng: Rng, previous: Puzzle? = none) -> Puzzle {
   claim is_sparse(result) and needs_every_move(result)
@@ -77,11 +86,15 @@ pub fn deal(level: Level, edit rng: Rng, previous: Puzzle? = none) -> Puzzle {
 // Returns the puzzle that these moves make, unless it doesn't fit the level or fails a deal's
 // checks.
 pub fn puzzle_from(level: Level, moves: [Move]) -> Puzzle? {
+  claim if result is some(found) { found.solution.moves == moves and fits_level(found, level) }
+
   wanted = plan_for(level)
   if moves.size != wanted.folds + wanted.punches { return none }
 
   var solution = Paper.new(wanted.sheet)
-  for move in moves {
+  for i, move in moves {
+    invariant solution.sheet == wanted.sheet and solution.moves == moves[..i]
+
     solution.play(move) catch _ { return none }
   }
 

@@ -1,13 +1,30 @@
 // Which puzzles the player has solved, and which they've had hints on. Nothing is ever taken out.
 import ./grid { Cell }
 import ./levels { Level, plan_for }
-import ./puzzle { Puzzle }
+import ./puzzle { Puzzle, looks_like }
+import ./real_paper { is_pierced }
 
 // For the record, a puzzle is its level and its target's holes, however often it's dealt.
 pub data PuzzleId { level: Level, holes: List<Cell> }
 
 pub fn PuzzleId.new(level: Level, puzzle: Puzzle) -> PuzzleId {
+  claim result.is_for(level, puzzle)
+
   PuzzleId { level, holes: puzzle.sheet().cells().filter(cell => puzzle.wants_hole(cell)) }
+}
+
+pub spec fn PuzzleId.is_for(self, level: Level, puzzle: Puzzle) -> Bool {
+  solution = puzzle.solution
+  @level == level
+    and @holes == solution.sheet.cells().filter(cell => is_pierced(solution.moves, cell))
+}
+
+// Two deals on one sheet share a place in the record just when they have the same level and target.
+pub proof fn ids_match(level: Level, one: Puzzle, other_level: Level, other: Puzzle) {
+  require one.sheet() == other.sheet()
+
+  claim (PuzzleId(level, one) == PuzzleId(other_level, other))
+    == (level == other_level and looks_like(one, other))
 }
 
 pub table Credit | title: Str {
@@ -25,6 +42,8 @@ pub fn Record.new() -> Record { Record {} }
 // Returns none if a target is blank or off its level's sheet, or if its holes are out of order,
 // which would let one puzzle count twice.
 pub fn Record.restored(standings: Map<PuzzleId, Standing>) -> Record? {
+  claim if result is some(restored) { identical(restored.standings, standings) }
+
   for id, _ in standings {
     in_order = plan_for(id.level).sheet.cells().filter(cell => id.holes.has(cell))
     if id.holes.is_empty() or id.holes != in_order { return none }

@@ -48,9 +48,37 @@ fn Position.saved(self) -> SavedPosition {
 // Carries on with the saved game, or leaves its puzzle for a new one at `new_level`. Returns none
 // if the rules wouldn't allow that game.
 pub fn Game.resumed(saved: SavedGame, new_level: Level? = none) -> Game? {
+  // Every puzzle that a save gives me is the one that it holds, and fits its level.
+  claim if result is some(game) {
+    count = saved.left_behind.size
+    game.left_behind.size == count + (if new_level is none { 0 } else { 1 })
+      and (every i in 0..count { stands_for(saved.left_behind[i], game.left_behind[i]) })
+      and stands_for(
+        saved.current,
+        if new_level is none { game.position() } else { game.left_behind[count] },
+      )
+  }
+
+  claim if result is some(game) {
+    every before: Record {
+      if identical(before.standings, saved.standings) {
+        is_recorded(before, game, was_hinted: false)
+      }
+    }
+  }
+
+  claim if result is some(game) and game.notice is some(:hint(advice)) {
+    is_right(advice, game.round)
+  }
+
   Position { rng, level, round, tool, stage, past_tools } = try saved.current.restored()
   var left_behind = List<Position>()
-  for left in saved.left_behind { left_behind.push(try left.restored()) }
+  for done, left in saved.left_behind {
+    invariant left_behind.size == done
+    invariant every i in 0..done { stands_for(saved.left_behind[i], left_behind[i]) }
+
+    left_behind.push(try left.restored())
+  }
 
   record = try Record.restored(saved.standings)
   var game = Game { rng, level, round, tool, stage, past_tools, left_behind, record }
@@ -73,10 +101,21 @@ fn Game.repeat_hint(edit self) {
   @notice = :hint(advice)
 }
 
+spec fn stands_for(saved: SavedPosition, position: Position) -> Bool {
+  identical(position.saved(), saved)
+    and fits_level(position.round.puzzle, position.level)
+    and position.past_tools.size == position.round.paper.moves.size
+}
+
 fn SavedPosition.restored(self) -> Position? {
-  var round = Round.new(try puzzle_from(@level, @solution))
+  claim if result is some(position) { stands_for(self, position) }
+
+  puzzle = try puzzle_from(@level, @solution)
+  var round = Round.new(puzzle)
   if @past_tools.size != @moves.size { return none }
   for i, move in @moves {
+    invariant round.puzzle == puzzle and round.paper.moves == @moves[..i]
+
     if not can_hold(@past_tools[i], round) or not @past_tools[i].makes(move) { return none }
     if move is :punch(at) and is_punched_through(round.paper, at) { return none }
     round.play(move) catch _ { return none }
@@ -94,4 +133,25 @@ fn can_hold(tool: Tool, attempt: Round) -> Bool {
 fn can_reach(stage: Stage, folded: Paper) -> Bool {
   :opening(moves) = stage else return true
   folded.moves.get(moves) is some(:fold(_)) and folded.rewound(moves).fold_count() > 0
+}
+
+// A theorem, which the game doesn't call. If its save is accepted, a game comes back as it was,
+// with the last 50 puzzles that were left and its record. The dealer's sheets aren't saved, since
+// the level gives them.
+pub fn restart_restores(before: Game) -> ProofOnly<Bool> {
+  require before.round.paper.sheet == levels.plan_for(before.level).sheet
+  require before.left_behind.all(
+    left => left.round.paper.sheet == levels.plan_for(left.level).sheet
+  )
+
+  claim result
+
+  game = Game.resumed(before.saved()) else return proof_only(true)
+  spec kept = before.left_behind.last_items(50)
+  proof_only(
+    identical(game.position(), before.position())
+      and game.left_behind.size == kept.size
+      and (every i in 0..kept.size { identical(game.left_behind[i], kept[i]) })
+      and is_recorded(before.record, game, was_hinted: false)
+  )
 }
