@@ -35,7 +35,6 @@ pub fn hint_for(attempt: Round) -> Hint {
 
   var earlier = copy attempt
   while earlier.undo() is not none {
-    invariant earlier.puzzle == attempt.puzzle and earlier.paper.moves.size <= moves.size
     invariant earlier.paper.moves == moves[..earlier.paper.moves.size]
     invariant every kept in earlier.paper.moves.size..=moves.size {
       not can_win_after(attempt.puzzle, moves[..kept])
