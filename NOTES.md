@@ -1,10 +1,5 @@
 # Notes
 
-## Open questions about the spec
-- Should a win count if I leave it just before its marks show? Here it doesn't until undo brings it
-  back, since a puzzle counts when "its marks show it solved". But `n` during the last flap's swing
-  still goes up a level, as it always has.
-
 ## Rules that must always hold
 1. Every puzzle I'm dealt can be solved with the folds and punches it allows.
 2. My holes land where they would on real paper, even if a flap overhangs the edge or covers only
@@ -20,6 +15,9 @@
    first. No key ever lowers a count.
 9. Whatever the save holds, I never get a puzzle that can't be solved, or more folds or punches than
    it allows.
+10. Starting over gives me the same puzzle, on a flat sheet with no holes, with exactly the folds and
+    punches that it allows.
+11. Starting over never changes which puzzles I'm dealt next.
 
 ## Other rules
 - One press opens every fold in turn. Creases are never diagonal, and I may fold after punching.
@@ -34,19 +32,30 @@
   its cells are holes.
 - A new puzzle never has the target that was just left, but an earlier one may come up again.
 - Hints are free and unlimited. A hint places the tool, and the player makes the move.
-- Once a puzzle has no moves to take back, undo goes back to the one that was left by `n`, `[` or `]`,
-  and so on through this run and the 50 puzzles that the save keeps. It comes back as it was left,
-  even if it was open or solved, and the same key then deals the same puzzle again.
+- Once a puzzle has no moves or starts over to take back, undo goes back to the one that was left by
+  `n`, `[` or `]`, and so on through this run and the 50 puzzles that the save keeps. It comes back
+  as it was left, even if it was open or solved, and the same key then deals the same puzzle again.
 - Undo takes back an opening all at once. It doesn't take back moving the tool, but undoing a fold
   or a punch puts the tool where it was for that move.
 - A hint on paper that's open but not solved folds it up again first.
 - Every level is open from the start, and level 12 repeats.
 
+### Starting over
+- `c` works at once, even in a swing or an opening, and the screen is then as it was at the deal.
+- It's a move, so one undo brings back the sheet as it was left, even if it was open or solved.
+- A solved puzzle that's started over is no longer solved, so `n` stays at its level.
+- On a sheet with no fold or punch that isn't open, it only says "This sheet is already fresh." It
+  doesn't move the tool, and isn't a move to undo.
+- It isn't a hint, and it doesn't leave the puzzle. The save keeps every start over of the puzzles
+  that it keeps, and they don't count toward the 50.
+
 ### The record
 - A puzzle is its level and its target, however often it's dealt. It counts the first time that its
   marks show it solved.
+- A win that I leave or start over before its marks show doesn't count until undo brings it back and
+  they do. But `n` during the last flap's swing still goes up a level.
 - It counts as with hints if `h` gave any advice on it before then, even to undo or to open.
-- Undoing, leaving and restarting never take back a count or a hint.
+- Undoing, starting over, leaving and restarting never take back a count or a hint.
 - While the record is shown, only `r`, Esc and `q` do anything, and an opening waits.
 
 ### The save
