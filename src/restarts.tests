@@ -1,5 +1,6 @@
 // Runs whole copies of the game on a simulated machine, to see what's kept between them.
 import bytes
+import codec
 import random
 import unix
 import extra/tui
@@ -202,6 +203,32 @@ test "without XDG_STATE_HOME, the save is under the home folder" with scenarios 
   scenarios.run(main.main, autostart: false, settings: ["HOME=/home/me", unset], () => {
     quit(start())
     expect read_file_bytes("/home/me/.local/state/fold-and-punch/save") is not none
+  })
+}
+
+// The game wrote this before a puzzle could be started over. It left level 1 after a fold and a
+// punch, and made one of each at level 2, after a hint.
+const first_format_save = """
+  d355a0a684bf62c47f80989aa6873407a20d7712684e8b5ab25f447c62c158bd82fc01a67503c03afec11cfc828badf8
+  b20103641f3b1f65e2ccdcaed61fa1d8328624cab56f1f2aa1c64c5f886ab41fe2d623df4347e9d3c0900964c158bd82
+  fc01a67503c03afec158bd82fc01a67503c06348c11cfc828badf8b20002c11cfc828badf8b20001a202503bad42c1c4
+  abc08bad828badf8b20303c01cfc828badf8b2010382503bad42c01cfc828badf8b20003020062820033447ca8028bad
+  f8b20001050100020502000305030004050402c04127a1073407a20d7712684e8b5ab25f447c62c158bd82fc01a67503
+  c03afec11cfc828badf8b20102641ff57017044ddab27d1fef507f64cf74fa981fbd48c9c13521806f1fa02e89711865
+  30e9c0900963c158bd82fc01a67503c03afec11cfc828badf8b20103c11cfc828badf8b20102a202503bad42c1c4abc0
+  8bad828badf8b20302c01cfc828badf8b2010282503bad42c01cfc828badf8b2010201
+  """
+
+test "a save in the first format carries on" with scenarios {
+  on_machine(() => {
+    contents = codec.from_hex(first_format_save.replace("\n", "")) else panic("it isn't hex")
+    write_file(save_path, contents)
+    game = start()
+    expect screen(game).contains("Level 2 of 12    Folds ◆ ◇    Punches ● ○")
+    expect not screen(game).contains("Not saved")
+    expect press(game, "uuu").contains("Level 1 of 12    Folds ◇    Punches ● ○")
+    _ = press(game, "]")
+    expect press(game, "{winning_keys()}\r", 2s).contains("Counts as with hints.")
   })
 }
 
