@@ -24,7 +24,10 @@ pub type Game {
   pub readonly notice: Notice? = none,
   // Where the tool was for each of the round's moves.
   past_tools: List<Tool> = [],
-  // The puzzles that were left, which undo goes back to once this one has no moves.
+  // The sheets that this puzzle was started over from, which undo goes back to once the round has
+  // no moves.
+  scraps: List<Scrap> = [],
+  // The puzzles that were left, which undo goes back to once this one has no moves or scraps.
   left_behind: List<Position> = [],
   // It isn't part of a position, since undo never takes back a count or a hint.
   pub readonly record: Record = Record(),
@@ -44,7 +47,11 @@ data Position {
   tool: Tool,
   stage: Stage,
   past_tools: List<Tool>,
+  scraps: List<Scrap>,
 }
+
+// A sheet as it was when the player started over.
+data Scrap { round: Round, tool: Tool, stage: Stage, past_tools: List<Tool> }
 
 // Opening doesn't change the round, so the paper can be folded up again. While it's under way,
 // the paper has the shape that it had after this many moves.
@@ -56,6 +63,7 @@ pub type Action =
   | fold(Direction)
   | punch
   | open
+  | start_over
   | undo
   | hint
   | next_puzzle
@@ -64,14 +72,16 @@ pub type Action =
 pub type Change = easier | harder
 
 // What the game has to say about the last action.
-pub type Notice = refused(Refusal) | already_punched | nothing_to_undo | hint(Hint)
+pub type Notice = refused(Refusal) | already_punched | already_fresh | nothing_to_undo | hint(Hint)
 
 pub fn Game.new(level: Level, seed: u64) -> Game { Game.dealt(level, random.new(seed)) }
 
 fn Game.dealt(level: Level, take rng: Rng, previous: Puzzle? = none) -> Game {
   fresh = Round.new(deal(level, edit rng, previous))
-  Game { rng, level, round: fresh, tool: Tool.centered(:crease(:x), fresh.paper) }
+  Game { rng, level, round: fresh, tool: first_tool(fresh.paper) }
 }
+
+fn first_tool(flat: Paper) -> Tool { Tool.centered(:crease(:x), flat) }
 
 // Returns the paper, folded as far as it is on the screen.
 pub fn Game.shape(self) -> Paper {
@@ -114,7 +124,7 @@ pub fn Game.advance_swing(edit self) {
 // An action lands any flap that's in the air, so the player never has to wait for one.
 pub fn Game.act(edit self, action: Action) {
   // A key makes the move that the tool shows, just when the rules allow it, and no other.
-  claim if action is not :undo | :next_puzzle | :change_level(_) {
+  claim if action is not :start_over | :undo | :next_puzzle | :change_level(_) {
     @level == old @level
       and @round.puzzle == old @round.puzzle
       and @round.paper.moves
@@ -171,6 +181,7 @@ pub fn Game.act(edit self, action: Action) {
   @swing = none
   match action {
     :open => @open_one_fold()
+    :start_over => @start_over()
     :undo => @undo()
     :hint => if not @is_solved() { @give_hint() }
     :next_puzzle => @deal_at(if @is_solved() { min(@level + 1, last_level) } else { @level })
@@ -233,12 +244,30 @@ fn Game.position(self) -> Position {
     tool: @tool,
     stage: @stage,
     past_tools: @past_tools,
+    scraps: @scraps,
   }
 }
 
 fn Game.deal_at(edit self, level: Level) {
   left_behind = @left_behind + [@position()]
   self = Game { ..Game.dealt(level, @rng, @round.puzzle), left_behind, record: @record }
+}
+
+fn Game.start_over(edit self) {
+  if is_fresh(@round, @stage) {
+    @notice = :already_fresh
+    return
+  }
+
+  @scraps.push(Scrap { round: @round, tool: @tool, stage: @stage, past_tools: @past_tools })
+  @round.start_over()
+  @tool = first_tool(@round.paper)
+  @stage = :working
+  @past_tools = []
+}
+
+fn is_fresh(attempt: Round, stage: Stage) -> Bool {
+  stage is :working and attempt.paper.moves.is_empty()
 }
 
 fn Game.pick_up(edit self, kind: Kind) {
@@ -297,8 +326,16 @@ fn Game.undo(edit self) {
     return
   }
 
-  if @round.paper.moves.is_empty()
-      and @left_behind.pop() is some(Position { rng, level, round, tool, stage, past_tools }) {
+  if @round.paper.moves.is_empty() and @scraps.pop() is some(scrap) {
+    @round = scrap.round
+    @tool = scrap.tool
+    @stage = scrap.stage
+    @past_tools = scrap.past_tools
+    return
+  }
+
+  if @round.paper.moves.is_empty() and @left_behind.pop() is some(left) {
+    Position { rng, level, round, tool, stage, past_tools, scraps } = left
     self = Game {
       rng,
       level,
@@ -306,6 +343,7 @@ fn Game.undo(edit self) {
       tool,
       stage,
       past_tools,
+      scraps,
       left_behind: @left_behind,
       record: @record,
     }
@@ -332,9 +370,9 @@ fn Game.give_hint(edit self) {
   if advice is :make(move) { @tool = Tool.for_move(move, @round.paper) }
 }
 
-// A theorem, which the game doesn't call. After any fold, punch, opening or change of puzzle, undo
-// gives back the whole game as it was, even if the tool has been moved since. That includes what
-// further undos go back to, but not the record.
+// A theorem, which the game doesn't call. After any fold, punch, opening, start over or change of
+// puzzle, undo gives back the whole game as it was, even if the tool has been moved since. That
+// includes what further undos go back to, but not the record.
 pub fn undo_restores(before: Game, action: Action, adjustments: [Action]) -> ProofOnly<Bool> {
   require adjustments.all(each => each is :nudge(_) | :swap_tool)
 
@@ -345,6 +383,7 @@ pub fn undo_restores(before: Game, action: Action, adjustments: [Action]) -> Pro
   is_step = match action {
     :fold(_) | :punch => game.round != before.round
     :open => before.stage is :working
+    :start_over => before.stage is not :working or not before.round.paper.moves.is_empty()
     :next_puzzle => true
     :change_level(_) => game.level != before.level
     :nudge(_) | :swap_tool | :hint | :undo => false

@@ -149,7 +149,7 @@ fn expect_same_position(game: Game, other: Game) {
   expect game.rng.stand_in() == other.rng.stand_in()
 }
 
-// Keeps a copy of the whole game from before each move, opening and change of puzzle.
+// Keeps a copy of the whole game from before each move, opening, start over and change of puzzle.
 fn expect_undo_like_copies(level: Level, actions: [Action]) {
   var game = Game.new(level, 0), copies = List<Game>()
   for action in actions {
@@ -158,6 +158,8 @@ fn expect_undo_like_copies(level: Level, actions: [Action]) {
     if action is :undo {
       expect_same_position(game, copies.pop() else before)
     } else if action is :next_puzzle or game.level != before.level or game.round != before.round {
+      copies.push(before)
+    } else if action is :start_over and before.stage is not :working {
       copies.push(before)
     } else if before.stage is :working and game.stage is not :working {
       copies.push(before)
@@ -182,9 +184,14 @@ test "undo gives back all that there was before each step, however far back it g
   expect_undo_like_copies(level, actions)
 }
 
-test "a puzzle can be left and come back to while it's folded, half open or open" {
+test "a sheet can be left and come back to while it's folded, half open or open" {
   opening = List.filled(each(0..=2), Action.open)
-  leave = each(Action.next_puzzle, Action.change_level(:easier), Action.change_level(:harder))
+  leave = each(
+    Action.next_puzzle,
+    Action.change_level(:easier),
+    Action.change_level(:harder),
+    Action.start_over,
+  )
   expect_undo_like_copies(2, [:fold(:left), :fold(:up), :fold(:up), :punch] + opening + [leave])
 }
 
@@ -233,7 +240,7 @@ test "a win that's left before its marks show counts once undo shows them" {
   var game = Game.new(1, 0)
   make_holes(edit game)
   game.act(:open)
-  game.act(each(Action.next_puzzle, Action.change_level(:harder)))
+  game.act(each(Action.next_puzzle, Action.change_level(:harder), Action.start_over))
   expect counts(game, 1) == (0, 0)
   game.act(:undo)
   expect counts(game, 1) == (1, 0)
@@ -259,6 +266,33 @@ test "a hint stays with its puzzle when that's dealt again, and with no other" {
   game.act(:next_puzzle)
   solve(edit game)
   expect counts(game, 1) == (1, 0) and counts(game, 2) == (0, 1)
+}
+
+test "starting over gives the game as it was dealt, unless the sheet is fresh" (
+  level: Level,
+  actions: List<Action>,
+) {
+  var game = Game.new(level, 0), dealt = Game.new(level, 0)
+  for action in actions {
+    if action is :undo { continue }
+    before = copy game
+    game.act(action)
+    if game.round.puzzle != before.round.puzzle { dealt = game }
+
+    var again = copy game
+    again.act(:start_over)
+    is_untouched = game.round == dealt.round and game.stage is :working
+    expect_same_position(again, if is_untouched { game } else { dealt })
+    expect again.notice == if is_untouched { Notice.already_fresh } else { none }
+    expect again.swing is none and again.record == game.record
+  }
+}
+
+test "starting over isn't a hint, and doesn't take one back" {
+  was_hinted = each(true, false)
+  var game = game_after(1, [if was_hinted { :hint } else { :swap_tool }, :open, :start_over])
+  solve(edit game)
+  expect counts(game, 1) == if was_hinted { (0, 1) } else { (1, 0) }
 }
 
 type Step = act(Action) | make_holes | solve | land
@@ -340,6 +374,25 @@ test "a save keeps the last 50 puzzles that were left, and a run keeps them all"
   expect stopped.notice == :nothing_to_undo and steady.round.paper.fold_count() == 1
 }
 
+test "a save keeps every start over, and they don't count toward the 50 puzzles" {
+  var steady = Game.new(2, 0)
+  for deals in 0..=50 {
+    if deals > 0 { steady.act(:next_puzzle) }
+    for _ in 0..if deals % 25 == 0 { 60 } else { 1 } {
+      steady.act(:fold(:left))
+      steady.act(:start_over)
+    }
+  }
+
+  var stopped = restarted(steady)
+  while steady.notice != :nothing_to_undo {
+    steady.act(:undo)
+    stopped.act(:undo)
+    expect_same_position(stopped, steady)
+    expect stopped.notice == steady.notice
+  }
+}
+
 test "a new level keeps the record, and undo goes back to the saved puzzle" {
   var before = Game.new(4, 0)
   solve(edit before)
@@ -381,6 +434,30 @@ test "a save that the rules wouldn't allow is refused, even if undo would reach 
       bad.past_tools.push(Tool { kind: :crease(:x), at: Cell { x: line, y: 0 } })
     }
     else => bad.moves[1] = punch(5, 3)
+  }
+
+  expect Game.resumed(SavedGame { ..fair.saved(), current: bad }) is none
+  expect Game.resumed(SavedGame { ..fair.saved(), left_behind: [bad] }) is none
+}
+
+test "a save is refused if a sheet that was started over breaks the rules" {
+  fair = game_after(1, [:fold(:left), :punch, :start_over])
+  expect Game.resumed(fair.saved()) is not none
+  var bad = fair.position().saved()
+  edit scrap = bad.scraps[0]
+  match each(0..=5) {
+    0 => scrap.tool.at.x = Int.max_value()
+    1 => scrap.stage = :opening(0)
+    2 => _ = scrap.past_tools.pop()
+    3 => for y in 0..2 {
+      scrap.moves.push(punch(0, y))
+      scrap.past_tools.push(Tool { kind: :punch, at: Cell { x: 0, y } })
+    }
+    4 => {
+      scrap.moves.push(fold(:left, 1))
+      scrap.past_tools.push(Tool { kind: :crease(:x), at: Cell { x: 1, y: 0 } })
+    }
+    else => scrap = SavedScrap { moves: [], past_tools: [], tool: fair.tool, stage: :working }
   }
 
   expect Game.resumed(SavedGame { ..fair.saved(), current: bad }) is none

@@ -22,7 +22,10 @@ data SavedPosition {
   past_tools: List<Tool>,
   tool: Tool,
   stage: Stage,
+  scraps: List<SavedScrap> = [],
 }
+
+data SavedScrap { moves: List<Move>, past_tools: List<Tool>, tool: Tool, stage: Stage }
 
 pub fn Game.saved(self) -> SavedGame {
   SavedGame {
@@ -42,7 +45,12 @@ fn Position.saved(self) -> SavedPosition {
     past_tools: @past_tools,
     tool: @tool,
     stage: @stage,
+    scraps: @scraps.map(scrap => scrap.saved()),
   }
+}
+
+fn Scrap.saved(self) -> SavedScrap {
+  SavedScrap { moves: @round.paper.moves, past_tools: @past_tools, tool: @tool, stage: @stage }
 }
 
 // Carries on with the saved game, or leaves its puzzle for a new one at `new_level`. Returns none
@@ -71,7 +79,7 @@ pub fn Game.resumed(saved: SavedGame, new_level: Level? = none) -> Game? {
     is_right(advice, game.round)
   }
 
-  Position { rng, level, round, tool, stage, past_tools } = try saved.current.restored()
+  Position { rng, level, round, tool, stage, past_tools, scraps } = try saved.current.restored()
   var left_behind = List<Position>()
   for done, left in saved.left_behind {
     invariant left_behind.size == done
@@ -81,7 +89,7 @@ pub fn Game.resumed(saved: SavedGame, new_level: Level? = none) -> Game? {
   }
 
   record = try Record.restored(saved.standings)
-  var game = Game { rng, level, round, tool, stage, past_tools, left_behind, record }
+  var game = Game { rng, level, round, tool, stage, past_tools, scraps, left_behind, record }
   if new_level is some(chosen) {
     game.deal_at(chosen)
   } else if saved.shows_hint {
@@ -111,18 +119,39 @@ fn SavedPosition.restored(self) -> Position? {
   claim if result is some(position) { stands_for(self, position) }
 
   puzzle = try puzzle_from(@level, @solution)
-  var round = Round.new(puzzle)
-  if @past_tools.size != @moves.size { return none }
-  for i, move in @moves {
-    invariant round.puzzle == puzzle and round.paper.moves == @moves[..i]
+  var scraps = List<Scrap>()
+  for SavedScrap { moves, past_tools, tool, stage } in @scraps {
+    round = try replayed(puzzle, moves, past_tools, tool, stage)
+    if is_fresh(round, stage) { return none }
+    scraps.push(Scrap { round, tool, stage, past_tools })
+  }
 
-    if not can_hold(@past_tools[i], round) or not @past_tools[i].makes(move) { return none }
+  Position {
+    rng: @rng,
+    level: @level,
+    round: try replayed(puzzle, @moves, @past_tools, @tool, @stage),
+    tool: @tool,
+    stage: @stage,
+    past_tools: @past_tools,
+    scraps,
+  }
+}
+
+// Returns none unless a player could make these moves with these tools, and end with this tool and
+// stage.
+fn replayed(puzzle: Puzzle, moves: [Move], past_tools: [Tool], tool: Tool, stage: Stage) -> Round? {
+  var round = Round.new(puzzle)
+  if past_tools.size != moves.size { return none }
+  for i, move in moves {
+    invariant round.puzzle == puzzle and round.paper.moves == moves[..i]
+
+    if not can_hold(past_tools[i], round) or not past_tools[i].makes(move) { return none }
     if move is :punch(at) and is_punched_through(round.paper, at) { return none }
     round.play(move) catch _ { return none }
   }
 
-  if not can_hold(@tool, round) or not can_reach(@stage, round.paper) { return none }
-  Position { rng: @rng, level: @level, round, tool: @tool, stage: @stage, past_tools: @past_tools }
+  if not can_hold(tool, round) or not can_reach(stage, round.paper) { return none }
+  round
 }
 
 fn can_hold(tool: Tool, attempt: Round) -> Bool {

@@ -201,6 +201,7 @@ fn notice_text(notice: Notice) -> Text {
     :refused(:no_punches_left) => "No punches left. Press u to undo."
     :refused(:misses_paper) => "That would miss the paper."
     :already_punched => "There's already a hole right through there."
+    :already_fresh => "This sheet is already fresh."
     :nothing_to_undo => "There's nothing to undo."
     :hint(:make(:fold(fold))) =>
       "Hint: press {fold_key(fold.toward)} to fold {fold.toward.name} on this line."
