@@ -19,6 +19,8 @@ type Copier {
   wanted: Set<Cell>,
   paper: Piles,
   past: List<Made> = [],
+  // The paper and its past, from each time that it was started over.
+  thrown_away: List<(Piles, List<Made>)> = [],
 }
 
 // A fold or a punch, and the paper as it was before.
@@ -38,7 +40,7 @@ fn Copier.press(edit self, typed: Str) {
   @shown = read_screen(@player.press_and_land(typed), @sheet, @scale)
 }
 
-type Press = arrow(Direction) | fold(Direction) | tab | space | undo
+type Press = arrow(Direction) | fold(Direction) | tab | space | start_over | undo
 
 fn Copier.play(edit self, press: Press) {
   tool = @tool_shown()
@@ -65,8 +67,25 @@ fn Copier.play(edit self, press: Press) {
 
       @press(" ")
     }
+    :start_over => {
+      @press("c")
+      if @past.is_empty() {
+        expect @tool_shown() == tool and @shown.message == "This sheet is already fresh."
+      } else {
+        @thrown_away.push((@paper, @past))
+        @paper = flat_piles(@sheet)
+        @past = []
+        expect @tool_shown() == :crease(:x, @sheet.columns / 2)
+      }
+    }
     :undo => {
-      if @past.pop() is some(made) { @paper = made.before }
+      if @past.pop() is some(made) {
+        @paper = made.before
+      } else if @thrown_away.pop() is some((paper, past)) {
+        @paper = paper
+        @past = past
+      }
+
       @press("u")
     }
   }

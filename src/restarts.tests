@@ -132,11 +132,11 @@ test "a kill loses no move, and an opening finishes after a restart" with scenar
   })
 }
 
-test "a kill or a hangup loses no hint, undo, change of puzzle or win" with scenarios {
+test "a kill or a hangup loses no hint, start over, undo, change of puzzle or win" with scenarios {
   on_machine(() => {
     var game = start()
     signal = each(unix.SignalKind.kill, unix.SignalKind.hup)
-    for keys in ["{winning_keys()}\r", "n", "h", "a", "u", "]"] {
+    for keys in ["{winning_keys()}\r", "n", "h", "a", "c", "u", "u", "]"] {
       before = press(game, keys)
       game.signal(signal)
       expect game.wait_for_exit(5s) is not none
@@ -149,6 +149,20 @@ test "a kill or a hangup loses no hint, undo, change of puzzle or win" with scen
     game.signal(signal)
     expect game.wait_for_exit(5s) is not none
     expect record_of(start("--level 9")) == "Level 1 1 0, Level 3 1 0, Total 2 0"
+  })
+}
+
+test "undo takes back a start over after a restart, or after leaving the puzzle" with scenarios {
+  on_machine(() => {
+    first = start("--level 4")
+    flat = screen(first)
+    begun = press(first, "a  {left}")
+    expect press(first, "c") == flat
+    quit(first)
+
+    game = start(each("", "--level 9"))
+    if game.words().has("9") { _ = press(game, "u") }
+    expect screen(game) == flat and press(game, "u") == begun
   })
 }
 

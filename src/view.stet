@@ -24,6 +24,7 @@ const keys: List<(Key, Action)> = [
   (:tab, :swap_tool),
   (:char(' '), :punch),
   (:enter, :open),
+  (:char('c'), :start_over),
   (:char('h'), :hint),
   (:char('n'), :next_puzzle),
   (:char('['), :change_level(:easier)),
@@ -91,7 +92,7 @@ fn draw_game(state: Game, page: Page) {
   centered_row(
     if page.trouble is some(trouble) { trouble_message(trouble) } else { message(state) }
   )
-  centered_row(credit_shown(state) + key_help(move_keys(state)))
+  centered_row(credit_shown(state) + key_help(move_keys(state) + [("c", "start over")]))
   centered_row(save_warning(page) + key_help(game_keys(state)))
 }
 

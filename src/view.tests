@@ -264,7 +264,7 @@ test "r or Esc goes back from the record, where the game's keys do nothing" {
   _ = player.press("ah")
   before = player.wait(1s).text()
   record = player.press("r").text()
-  for key in [left, up, "w", "a", "s", "d", "\t", " ", "\r", "h", "n", "[", "]", "u", "\x7f"] {
+  for key in [left, up, "w", "a", "s", "d", "\t", " ", "\r", "c", "h", "n", "[", "]", "u", "\x7f"] {
     expect player.press(key).text() == record
   }
 
@@ -279,4 +279,92 @@ test "an opening waits for the record to be closed" {
   expect record_shown(player.wait(2s).text()) == ""
   _ = player.press("r")
   expect player.wait(1s).text().contains("Counts as unaided.")
+}
+
+test "c gives the first screen again, and a puzzle that's solved twice counts once" {
+  var player = Player(1, seed: 1)
+  first = player.press("")
+  expect first.text().contains("Folds ◆    Punches ● ●") and first.text().contains("←→ move")
+  expect player.press("a c").runs() == first.runs()
+  _ = player.press("a{right} {up} \r")
+  expect player.wait(1s).text().contains("Counts as unaided.")
+
+  expect player.press("c").runs() == first.runs() and not first.text().contains("Solved")
+  _ = player.press("d{left} {up} \r")
+  expect player.wait(1s).text().contains("Solved!")
+  expect record_shown(player.press("r").text()) == "Level 1 1 0, Total 1 0"
+
+  next = player.press("rcn").text()
+  expect next.contains("Level 1 of 12") and next != first.text()
+}
+
+test "c starts over from the marks, and undo brings them back" {
+  var player = Player(4)
+  first = player.press("")
+  _ = player.press("aww {left} {up} \r")
+  marks = player.wait(2s).text()
+  expect marks.contains("✓ 4 matching   ✗ 8 extra   ? 4 missing") and marks.contains("c start over")
+  expect player.press("c").runs() == first.runs()
+  expect first.text().contains("Folds ◆ ◆    Punches ● ● ●")
+  expect player.press("u").text() == marks
+}
+
+test "c stops an opening, which goes on after undo" {
+  var player = Player(12, seed: 3)
+  first = player.press("")
+  _ = player.press("aaww  \r")
+  expect player.wait(each(0ms, 100ms, 500ms, 800ms)).text().contains("Opening the paper")
+  expect player.press("c").runs() == first.runs()
+  expect player.wait(3s).runs() == first.runs() and player.session.next_timeout() is none
+
+  _ = player.press("u")
+  expect player.wait(3s).text().contains("matching")
+}
+
+test "c leaves a fresh sheet and its crease alone, but not one that's been opened" {
+  var player = Player(4)
+  first = player.press("")
+  moved = player.press(left).text()
+  refused = player.press("c").text()
+  expect refused.lines()[21].trim() == "This sheet is already fresh."
+  expect refused.lines()[..21] == moved.lines()[..21] and player.state.tool.at.x == 2
+  expect player.press("u").text().contains("There's nothing to undo.")
+
+  expect player.press("\r").text().contains("? 8 missing")
+  expect player.press("c").runs() == first.runs()
+}
+
+test "c doesn't change which puzzles are dealt next" {
+  var steady = Player(2, seed: 5), fickle = Player(2, seed: 5)
+  for (plain, with_starts) in [("n", "acn"), ("n", "acacn"), ("]", "]")] {
+    expect fickle.press(with_starts).text() == steady.press(plain).text()
+  }
+}
+
+test "c does nothing in the record, and the help for every key fits beside Not saved" {
+  var player = Player(11, seed: 3)
+  player.page.is_saved = false
+  _ = player.press("arcr")
+  text = player.wait(1s).text()
+  expect text.contains("Folds ◆ ◆ ◇") and text.contains("Paper") and text.contains("Target")
+  expect text.lines()[22..].map(line => line.trim()) == [
+    "←→ move   ↑↓ turn   a d fold left, right   Tab punch   Enter open   c start over",
+    "Not saved   u undo   h hint   n new puzzle   [ ] level   r record   q quit",
+  ]
+}
+
+test "the help names c, with nothing cut off, at every stage" {
+  var player = Player(each(1, last_level))
+  player.page.is_saved = false
+  keys = each("", up, "\t", "a", "a\r", "\r", "h")
+  for text in [player.press(keys).text(), solve_afresh(edit player)] {
+    expect text.contains("c start over") and text.contains("q quit") and not text.contains("…")
+  }
+}
+
+fn solve_afresh(edit player: Player) -> Text {
+  _ = player.press("c")
+  text = solve(edit player)
+  expect text.contains("Solved")
+  text
 }
