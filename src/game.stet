@@ -34,6 +34,8 @@ pub type Game {
 }
   claim @past_tools.size == @round.paper.moves.size
   claim every left in @left_behind { left.past_tools.size == left.round.paper.moves.size }
+  claim are_scraps_of(@round.puzzle, @scraps)
+  claim every left in @left_behind { are_scraps_of(left.round.puzzle, left.scraps) }
 
   // No key ever lowers a count.
   claim every method { keeps_counts(old @record, @record) }
@@ -52,6 +54,12 @@ data Position {
 
 // A sheet as it was when the player started over.
 data Scrap { round: Round, tool: Tool, stage: Stage, past_tools: List<Tool> }
+
+spec fn are_scraps_of(puzzle: Puzzle, scraps: [Scrap]) -> Bool {
+  every scrap in scraps {
+    scrap.round.puzzle == puzzle and scrap.past_tools.size == scrap.round.paper.moves.size
+  }
+}
 
 // Opening doesn't change the round, so the paper can be folded up again. While it's under way,
 // the paper has the shape that it had after this many moves.
@@ -149,6 +157,29 @@ pub fn Game.act(edit self, action: Action) {
     @stage is :working
       and @round.paper.moves.is_empty()
       and not looks_like(@round.puzzle, old @round.puzzle)
+  }
+
+  // Starting over gives the same puzzle on a flat sheet, with all of its folds and punches, and
+  // leaves the record alone.
+  claim if action is :start_over {
+    @level == old @level
+      and @round.puzzle == old @round.puzzle
+      and @stage is :working
+      and @swing is none
+      and @round.paper.moves.is_empty()
+      and @round.folds_left() == @round.puzzle.fold_limit()
+      and @round.punches_left() == @round.puzzle.punch_limit()
+      and identical(@record, old @record)
+  }
+
+  // It leaves alone all that the next deal depends on.
+  claim if action is :start_over { identical(@rng, old @rng) }
+
+  // On a fresh sheet, it only says so.
+  claim if action is :start_over
+      and old @stage is :working
+      and (old @round.paper.moves).is_empty() {
+    identical(self, Game { ..old self, swing: none, notice: :already_fresh })
   }
 
   // A hint is true, and if it names a move, that move's key then makes it.
@@ -407,4 +438,29 @@ pub fn undo_restores(before: Game, action: Action, adjustments: [Action]) -> Pro
   game.act(:undo)
   spec restored = Game { ..before, swing: game.swing, notice: none, record: game.record }
   proof_only(not is_step or identical(game, restored))
+}
+
+// A theorem, which the game doesn't call. After starting over, the next puzzle is the one that it
+// would have been, and so is the dealer's state for those after it. The exception is `n` on a
+// solved puzzle, which would have gone up a level and now stays.
+pub fn start_over_keeps_deals(before: Game, leave: Action) -> ProofOnly<Bool> {
+  require leave is :next_puzzle | :change_level(_)
+
+  claim result
+
+  var steady = copy before, fickle = copy before
+  steady.act(leave)
+  fickle.act(:start_over)
+  fickle.act(leave)
+  spec was_solved =
+    before.stage is :open and has_target(before.round.puzzle, before.round.paper.moves)
+  proof_only(
+    if leave is :next_puzzle and was_solved {
+      fickle.level == before.level
+    } else {
+      fickle.level == steady.level
+        and fickle.round.puzzle == steady.round.puzzle
+        and identical(fickle.rng, steady.rng)
+    }
+  )
 }

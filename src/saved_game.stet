@@ -113,6 +113,7 @@ spec fn stands_for(saved: SavedPosition, position: Position) -> Bool {
   identical(position.saved(), saved)
     and fits_level(position.round.puzzle, position.level)
     and position.past_tools.size == position.round.paper.moves.size
+    and are_scraps_of(position.round.puzzle, position.scraps)
 }
 
 fn SavedPosition.restored(self) -> Position? {
@@ -120,7 +121,10 @@ fn SavedPosition.restored(self) -> Position? {
 
   puzzle = try puzzle_from(@level, @solution)
   var scraps = List<Scrap>()
-  for SavedScrap { moves, past_tools, tool, stage } in @scraps {
+  for done, SavedScrap { moves, past_tools, tool, stage } in @scraps {
+    invariant scraps.size == done and are_scraps_of(puzzle, scraps)
+    invariant every i in 0..done { identical(scraps[i].saved(), @scraps[i]) }
+
     round = try replayed(puzzle, moves, past_tools, tool, stage)
     if is_fresh(round, stage) { return none }
     scraps.push(Scrap { round, tool, stage, past_tools })
@@ -140,6 +144,10 @@ fn SavedPosition.restored(self) -> Position? {
 // Returns none unless a player could make these moves with these tools, and end with this tool and
 // stage.
 fn replayed(puzzle: Puzzle, moves: [Move], past_tools: [Tool], tool: Tool, stage: Stage) -> Round? {
+  claim if result is some(round) {
+    round.puzzle == puzzle and round.paper.moves == moves and past_tools.size == moves.size
+  }
+
   var round = Round.new(puzzle)
   if past_tools.size != moves.size { return none }
   for i, move in moves {
