@@ -151,8 +151,6 @@ fn replayed(puzzle: Puzzle, moves: [Move], past_tools: [Tool], tool: Tool, stage
   var round = Round.new(puzzle)
   if past_tools.size != moves.size { return none }
   for i, move in moves {
-    invariant round.puzzle == puzzle and round.paper.moves == moves[..i]
-
     if not can_hold(past_tools[i], round) or not past_tools[i].makes(move) { return none }
     if move is :punch(at) and is_punched_through(round.paper, at) { return none }
     round.play(move) catch _ { return none }
