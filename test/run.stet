@@ -1,7 +1,7 @@
 // Types into the built program, PROGRAM, on a terminal of its own, and checks what it draws.
 //
-// It wins a puzzle on the largest sheet by following the hints, with the largest history that a
-// save keeps, a second copy, a kill and a restart on the way.
+// It wins a puzzle on the largest sheet by following the hints, with as many puzzles as a save
+// keeps, a start over, a second copy, a kill and a restart on the way.
 import exec
 import file_details
 import io
@@ -76,12 +76,16 @@ fn make_holes_until_killed() {
     game.wait_until(shown => not shown.contains("Hint:"))
   }
 
+  game.press("c")
+  game.wait_for("Folds ◆ ◆ ◆ ◆    Punches ● ● ● ●")
   _ = Exec.signal(game.child, :kill, false)
   _ = exec.wait_for_end(game.child)
 }
 
 fn win_after_a_restart() {
   var game = start()
+  game.wait_for("Folds ◆ ◆ ◆ ◆    Punches ● ● ● ●")
+  game.press("u")
   game.wait_for("Folds ◇ ◇ ◇ ◇    Punches ○ ○ ○ ○")
 
   var second = start()
