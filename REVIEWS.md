@@ -55,3 +55,46 @@ All of it was on the built program, on a pseudo-terminal.
   which used 11 MB.
 
 A full disk and a power cut weren't tried.
+
+## 2027-01-06, at 82345df
+A second review, of what the first left out. No new bug was found. The code hasn't changed, so the
+bug above is still open.
+
+### For the owner to decide
+Each of these was seen, and may be as intended.
+- **An older build calls today's save damaged.** Win a puzzle, quit, and start the build from before
+  `c` (06f79cb). It sets the save aside as `damaged-1`, even if `c` was never pressed, and today's
+  build then has an empty record too. Renaming that file to `save` brings the record back, but
+  nothing tells the player so.
+- **A quick `n` moves up a level without counting the win.** With `--level 1 --seed 1`, press `a`,
+  Right, Space, Up, Space, Enter, and then `n` before the flap lands. It's level 2, and the record is
+  empty. NOTES.md has this rule, but the screen gives no sign that the win wasn't counted.
+- **Asking once the holes are right costs "unaided".** In that game, press `h` just before Enter. Its
+  only advice is to open the paper, and the win "Counts as with hints", as NOTES.md says.
+- **A disk that can't lock never saves.** With `flock` failing as ENOLCK or EOPNOTSUPP, a lone copy
+  says "Not saved" but not why, and its wins are lost, though the folder can be written.
+- **A hint's words can be hidden, and it still counts.** Add a byte to the save during play, and press
+  `h`. The message about setting the save aside takes the hint's place, and a win is "with hints".
+- **With Caps Lock on, `A` and `C` do nothing,** and there's no message.
+
+### What was tried
+All of it was on the built program, on a pseudo-terminal or in tmux.
+- 384 games of random folds and punches, over all 12 levels, against a separate model of paper. The
+  layers, colors, holes, outlines on the target and marks all matched. Hints then won 96 of 96.
+- 25 deals at each level from the largest seed, against a separate solver. Each could be won, needed
+  all of its folds and punches, and needed its level's trick.
+- A full disk, a quota, a read-only save, and failing syncs, renames and locks, as errors injected
+  into system calls, with a good save and a damaged one. Also writes cut short by a file size limit.
+  The last good save stayed whole, and "Not saved" showed whenever a win wasn't kept.
+- `q`, SIGHUP and SIGTERM during a slow save, 200 kills among rapid moves, and 15 starts of five
+  copies at once. No save was damaged, and just one of each five copies saved.
+- A linked state folder, a linked or dangling save folder, and a save linked within its folder.
+- A save from the build before `c` at each level. Each carried on, and was started over and won.
+- A record with 10,000 hinted deals, and 2,000 starts over of one puzzle. Both came back after a
+  restart, which took under 0.1 s. A move took under 40 ms, and the game used at most 41 MB.
+- Ctrl-Z during an opening, with a second copy and a resize before `fg`; `bg`; killing a suspended
+  game; and starting in the background.
+- Nine values of TERM and none, the C locale, other codes for Left and Enter, keys typed after `q`,
+  and Esc with another key close behind it. Within 50 ms those two are read as Alt, and do nothing.
+
+A real power cut wasn't tried.
