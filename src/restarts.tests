@@ -9,59 +9,12 @@ import server/scenarios {
   write_file,
 }
 import ./game { Game, SavedGame }
+import ./machine {
+  folder, follow_hint, on_machine, press, quit, record_of, restart, save_contents, save_path,
+  screen, start, time_to_save,
+}
 import ./main
 import ./player { Player, left, record_shown, right, up }
-
-const folder = "/state/fold-and-punch"
-const save_path = "{folder}/save"
-
-// A frame waits for its save, and each call to the simulated disk takes a little time.
-const time_to_save = 100ms
-
-fn on_machine(scene: fn()) {
-  scenarios.run(main.main, autostart: false, settings: ["XDG_STATE_HOME=/state"], scene)
-}
-
-fn start(arguments: Str = "") -> HostProcess {
-  game = start_command(arguments, has_terminal: true)
-  wait(2 * time_to_save)
-  game
-}
-
-fn screen(game: HostProcess) -> Text {
-  var pane = tui.Pane.new(80, 24, 0)
-  _ = pane.push(game.terminal_output().bytes)
-  pane.frame(0).text()
-}
-
-// Returns the screen once a flap has had time to land.
-fn press(game: HostProcess, keys: Str, time: Duration = 600ms) -> Text {
-  game.type_text(keys)
-  wait(time)
-  screen(game)
-}
-
-fn quit(game: HostProcess, last_keys: Str = "") {
-  game.type_text("{last_keys}q")
-  expect game.wait_for_exit(5s) == 0
-}
-
-fn restart(game: HostProcess, last_keys: Str = "") -> HostProcess {
-  quit(game, last_keys)
-  start()
-}
-
-fn record_of(game: HostProcess) -> Text {
-  shown = record_shown(press(game, "r", time_to_save))
-  _ = press(game, "r", time_to_save)
-  shown
-}
-
-fn follow_hint(game: HostProcess) -> Text {
-  shown = press(game, "h", time_to_save)
-  (_, some(hint)) = shown.cut_text("Hint: press ") else panic("there's no hint")
-  press(game, if hint.starts_with("Space") { " " } else { hint[..1] }, time_to_save)
-}
 
 // Returns the keys that make the holes of the saved puzzle, which has to be flat.
 fn winning_keys() -> Text {
@@ -245,8 +198,6 @@ test "a save in the first format carries on" with scenarios {
     expect press(game, "{winning_keys()}\r", 2s).contains("Counts as with hints.")
   })
 }
-
-fn save_contents() -> List<u8> { read_file_bytes(save_path) else panic("there's no save") }
 
 fn expect_set_aside(contents: [u8], name: Str) {
   write_file(save_path, contents)

@@ -1,0 +1,59 @@
+// Starts whole copies of the game on a simulated machine, and presses their keys.
+import extra/tui
+import server/scenarios { HostProcess, read_file_bytes, start_command, wait }
+import ./main
+import ./player { record_shown }
+
+pub const folder = "/state/fold-and-punch"
+pub const save_path = "{folder}/save"
+
+// A frame waits for its save, and each call to the simulated disk takes a little time.
+pub const time_to_save = 100ms
+
+pub fn on_machine(scene: fn()) {
+  scenarios.run(main.main, autostart: false, settings: ["XDG_STATE_HOME=/state"], scene)
+}
+
+pub fn start(arguments: Str = "") -> HostProcess {
+  game = start_command(arguments, has_terminal: true)
+  wait(2 * time_to_save)
+  game
+}
+
+pub fn screen(game: HostProcess) -> Text {
+  var pane = tui.Pane.new(80, 24, 0)
+  _ = pane.push(game.terminal_output().bytes)
+  pane.frame(0).text()
+}
+
+// Returns the screen once a flap has had time to land.
+pub fn press(game: HostProcess, keys: Str, time: Duration = 600ms) -> Text {
+  game.type_text(keys)
+  wait(time)
+  screen(game)
+}
+
+pub fn quit(game: HostProcess, last_keys: Str = "") {
+  game.type_text("{last_keys}q")
+  expect game.wait_for_exit(5s) == 0
+}
+
+pub fn restart(game: HostProcess, last_keys: Str = "") -> HostProcess {
+  quit(game, last_keys)
+  start()
+}
+
+pub fn record_of(game: HostProcess) -> Text {
+  shown = record_shown(press(game, "r", time_to_save))
+  _ = press(game, "r", time_to_save)
+  shown
+}
+
+pub fn follow_hint(game: HostProcess) -> Text {
+  shown = press(game, "h", time_to_save)
+  (_, some(hint)) = shown.cut_text("Hint: press ") else panic("there's no hint")
+  press(game, if hint.starts_with("Space") { " " } else { hint[..1] }, time_to_save)
+}
+
+pub fn save_contents() -> List<u8> { read_file_bytes(save_path) else panic("there's no save") }
+
