@@ -1,6 +1,7 @@
 // Starts whole copies of the game on a simulated machine, and presses their keys.
+import io
 import extra/tui
-import server/scenarios { HostProcess, read_file_bytes, start_command, wait }
+import server/scenarios { HostProcess, main_host, read_file_bytes, start_command, wait, write_file }
 import ./main
 import ./player { record_shown }
 
@@ -57,3 +58,32 @@ pub fn follow_hint(game: HostProcess) -> Text {
 
 pub fn save_contents() -> List<u8> { read_file_bytes(save_path) else panic("there's no save") }
 
+// Follows the hints on a flat level 1 puzzle, and returns the screen with its marks.
+pub fn win(game: HostProcess) -> Text {
+  for _ in 0..3 { _ = follow_hint(game) }
+  solved = press(game, "\r")
+  expect solved.contains("Solved!")
+  solved
+}
+
+// What the player may do to the save's folder during play.
+pub type FolderChange = copied | emptied | removed
+
+pub fn change_folder(change: FolderChange) {
+  saved = read_file_bytes(save_path)
+  main_host().run_function(() => {
+    {
+      io.remove_tree("/state/old")
+      if change is :copied and io.exists("/state/fold-and-punch") {
+        io.rename("/state/fold-and-punch", "/state/old")
+      }
+
+      io.remove_tree("/state/fold-and-punch")
+      if change is not :removed { io.make_folders("/state/fold-and-punch") }
+    } catch e {
+      panic("the folder can't be changed: {e}")
+    }
+  })
+
+  if change is :copied and saved is some(contents) { write_file(save_path, contents) }
+}
