@@ -18,6 +18,8 @@
 10. Starting over gives me the same puzzle, on a flat sheet with no holes, with exactly the folds and
     punches that it allows.
 11. Starting over never changes which puzzles I'm dealt next.
+12. While the copy that last wrote my save is running, no other copy writes it, unless its folder has
+    been replaced or removed since.
 
 ## Other rules
 - One press opens every fold in turn. Creases are never diagonal, and I may fold after punching.
@@ -71,6 +73,7 @@
 - If the save can't be written, play goes on and the last good save stays whole. The next move tries
   again, and so does quitting.
 - A second copy begins from the save but never writes it or sets it aside, even once the first has
-  quit. Such a copy, or one with `--seed`, doesn't keep a later one from saving.
+  quit. Such a copy, or one with `--seed`, doesn't keep a later one from saving. Nor does one
+  that finds another game's save in a replaced folder.
 - A game never writes over a save that it didn't start from or write itself.
 - The screen says "Not saved" for as long as my play isn't being saved.

@@ -41,6 +41,16 @@ test "a copy that has saved in a folder that was made again keeps it too" with s
   })
 }
 
+test "a copy that can't save in a new folder doesn't keep a later one from saving" with scenarios {
+  on_machine(() => {
+    first = start()
+    change_folder(:removed)
+    quit(start())
+    expect press(first, "a").contains("Not saved")
+    expect not screen(start()).contains("Not saved")
+  })
+}
+
 // Each of three seats has a terminal. To play is to start a copy there, or to deal a new puzzle in
 // the one that's running.
 type Step = play(seat: Int) | quit(seat: Int) | change(FolderChange)
@@ -111,5 +121,6 @@ test "a folder that's replaced at any moment of a save is kept, if the move was 
 
     has_saved_there = at_change != (read_file_bytes(save_path) else [])
     if has_saved_there { expect screen(start()).contains("Not saved") }
+    expect not press(first, "]").contains("Not saved")
   })
 }

@@ -3,7 +3,6 @@ import bytes
 import codec
 import random
 import unix
-import extra/tui
 import server/scenarios {
   HostProcess, main_host, read_file_bytes, remove_file, set_disk_fault, start_command, wait,
   write_file,

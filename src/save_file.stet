@@ -1,8 +1,10 @@
 // The file that keeps the game between runs.
 import bytes
 import crc
+import file_details
 import io
 import settings
+import unix { Metadata }
 import ./game { Game, SavedGame }
 import ./levels { Level }
 
@@ -26,21 +28,31 @@ type SavedElsewhere {}
 
 // The lock on the save's folder, which keeps other copies from writing there. It's kept apart from
 // SaveFile, since the view is given a copy of that for each event, and a lock can't be copied.
-shared port FolderLock = LockHolder { hold, is_held }
+shared port FolderLock = LockHolder { hold, is_on }
 
 default FolderLock = LockHolder {}
 
-type LockHolder { lock: io.Lock? = none }
+type LockHolder { held: LockedFolder? = none }
 
-fn LockHolder.hold(edit self, take lock: io.Lock) { @lock = lock }
+type LockedFolder { lock: io.Lock, identity: Metadata }
 
-fn LockHolder.is_held(self) -> Bool { @lock is not none }
+fn LockHolder.hold(edit self, take locked: LockedFolder) { @held = locked }
 
-// Fails with `busy` if another copy has the folder. It's made again if it's removed during a run.
-fn lock_folder(folder: Path) {
-  if FolderLock.is_held() and io.exists(folder) { return }
+fn LockHolder.is_on(self, folder: Metadata) -> Bool {
+  @held is some(locked) and locked.identity.is_same_file(folder)
+}
+
+// A lock stays with its folder, so it doesn't cover another one that takes the same name.
+fn holds_lock(folder: Path) -> Bool {
+  file_details.metadata(folder, follow: true) is some(found) and FolderLock.is_on(found)
+}
+
+// Makes the folder if it's missing. Fails with `busy` if another copy has it.
+fn lock_folder(folder: Path) -> LockedFolder {
   io.make_folders(folder)
-  FolderLock.hold(io.lock("{folder}/", wait: 0s))
+  lock = io.lock("{folder}/", wait: 0s)
+  identity = file_details.metadata_of(lock.file)
+  LockedFolder { lock, identity }
 }
 
 // For a game that isn't saved.
@@ -52,7 +64,7 @@ pub fn SaveFile.open(new_level: Level?) -> (SaveFile, Game?) {
   var save = SaveFile { folder }
 
   // A second copy never writes. After any other failure, each write tries for the lock again.
-  lock_folder(folder) catch e {
+  FolderLock.hold(lock_folder(folder)) catch e {
     if e.reason is :busy { save.folder = none }
   }
 
@@ -73,18 +85,30 @@ pub fn SaveFile.keep(edit self, game: Game) {
   @is_saved = true
 }
 
+// Starts again if the folder is replaced meanwhile, so that the game ends up in one that's locked.
 fn SaveFile.write(edit self, folder: Path, contents: List<u8>) {
-  lock_folder(folder)
+  loop {
+    new_lock = if holds_lock(folder) { none } else { lock_folder(folder) }
+    @make_way(folder)
+
+    // Only now is the lock kept, since a copy that can't save here mustn't keep others from saving.
+    if take new_lock is some(locked) { FolderLock.hold(locked) }
+    @last_tried = contents
+    io.save("{folder}/save", contents)
+    if holds_lock(folder) { break }
+  }
+
+  @last_good = contents
+}
+
+// Sets a damaged save aside, and fails if there's one that mustn't be written over.
+fn SaveFile.make_way(edit self, folder: Path) {
   match read(folder) {
     none => {}
     some(found) if @last_good == found or @last_tried == found => @last_good = found
     some(found) if decode(found) is none => @trouble = :set_aside(set_aside(folder))
     some(_) => fail SavedElsewhere {}
   }
-
-  @last_tried = contents
-  io.save("{folder}/save", contents)
-  @last_good = contents
 }
 
 // Renames the save to the first name that's free, and returns that name.

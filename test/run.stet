@@ -1,7 +1,7 @@
 // Types into the built program, PROGRAM, on a terminal of its own, and checks what it draws.
 //
 // It wins a puzzle on the largest sheet by following the hints, with as many puzzles as a save
-// keeps, a start over, a second copy, a kill and a restart on the way.
+// keeps, a start over, a replaced folder, a second copy, a kill and a restart on the way.
 import exec
 import file_details
 import io
@@ -82,9 +82,16 @@ fn make_holes_until_killed() {
   _ = exec.wait_for_end(game.child)
 }
 
+fn replace_folder_with_a_copy() {
+  io.rename("state/fold-and-punch", "state/old")
+  io.make_folders("state/fold-and-punch")
+  io.copy_file("state/old/save", "state/fold-and-punch/save")
+}
+
 fn win_after_a_restart() {
   var game = start()
   game.wait_for("Folds ◆ ◆ ◆ ◆    Punches ● ● ● ●")
+  replace_folder_with_a_copy()
   game.press("u")
   game.wait_for("Folds ◇ ◇ ◇ ◇    Punches ○ ○ ○ ○")
 
