@@ -7,6 +7,7 @@ import ./player { record_shown }
 
 pub const folder = "/state/fold-and-punch"
 pub const save_path = "{folder}/save"
+pub const ctrl_c = "\x03"
 
 // A frame waits for its save, and each call to the simulated disk takes a little time.
 pub const time_to_save = 100ms
@@ -86,4 +87,11 @@ pub fn change_folder(change: FolderChange) {
   })
 
   if change is :copied and saved is some(contents) { write_file(save_path, contents) }
+}
+
+// Leaves by q or Ctrl-C, and returns what's on the terminal once it has been restored.
+pub fn leave(game: HostProcess, key: Str = "q") -> Text {
+  game.type_text(key)
+  expect game.wait_for_exit(5s) == if key == ctrl_c { 130 } else { 0 }
+  screen(game).trim()
 }
