@@ -20,6 +20,7 @@
 11. Starting over never changes which puzzles I'm dealt next.
 12. While the copy that last wrote my save is running, no other copy writes it, unless its folder has
     been replaced or removed since.
+13. Except in practice, when I quit, either my game is saved or I'm told that it wasn't.
 
 ## Other rules
 - One press opens every fold in turn. Creases are never diagonal, and I may fold after punching.
@@ -77,3 +78,8 @@
   that finds another game's save in a replaced folder.
 - A game never writes over a save that it didn't start from or write itself.
 - The screen says "Not saved" for as long as my play isn't being saved.
+- Quitting warns me if "Not saved" was showing and the last try fails too, or if that try loses
+  anything, even just the tool's place. It doesn't if my game was saved and the file still holds it.
+  A game that's stopped by a signal prints nothing.
+- If another copy takes the save after mine has started, I'm told that it was replaced, even while
+  that copy is still running.

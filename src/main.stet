@@ -8,7 +8,7 @@ import terminal
 import extra/term_ui as ui
 import ./game { Game }
 import ./levels { Level }
-import ./save_file { SaveFile }
+import ./save_file { Cause, SaveFile }
 import ./view
 
 // Fold the paper and punch it, so that it opens into the target pattern.
@@ -24,7 +24,7 @@ data State { game: Game, save: SaveFile, page: view.Page = view.Page {} }
 fn State.new(options: Options) -> State {
   level = options.level else 1
   if options.seed is some(seed) {
-    return State { game: Game.new(level, seed), save: SaveFile.unused() }
+    return State { game: Game.new(level, seed), save: SaveFile.for_practice() }
   }
 
   (save, resumed) = SaveFile.open(options.level)
@@ -33,12 +33,14 @@ fn State.new(options: Options) -> State {
 
 fn State.keep(edit self) {
   @save.keep(@game)
-  @page.is_saved = @save.is_saved
+  @page.is_saved = @save.status is :saved
   if @save.take_trouble() is some(trouble) { @page.trouble = trouble }
 }
 
+data Outcome { ending: ui.Ending, unsaved: Cause? }
+
 // A change is saved before the frame that shows it is painted.
-fn play(options: Options) -> ui.Ending {
+fn play(options: Options) -> Outcome {
   var state = State(options)
   state.keep()
   ending = ui.run(edit state, ui.Options { uses_mouse: false }, (edit draft, edit provider) => {
@@ -47,8 +49,8 @@ fn play(options: Options) -> ui.Ending {
   })
 
   // This keeps the tool's place, even after a signal.
-  as_cleanup(() => state.keep())
-  ending
+  unsaved = as_cleanup(() => state.save.finish(state.game))
+  Outcome { ending, unsaved }
 }
 
 // How long the program has to finish after a signal such as SIGTERM.
@@ -57,12 +59,17 @@ const time_to_stop = 5s
 // Takes over the terminal, runs the view until it ends, and then puts the terminal back. Without a
 // terminal, the save isn't touched.
 fn run_on_screen(options: Options) -> ui.Ending {
-  (ending, received) =
+  (outcome, received) =
     terminal.full_screen(time_to_stop, screen => with ScreenIo = screen.io() { play(options) })
 
   // If a signal stopped the program, it exits by that signal once main has returned.
-  if received is some(signal) { Signals.exit_with_signal(signal) }
-  ending
+  if received is some(signal) {
+    Signals.exit_with_signal(signal)
+  } else if outcome.unsaved is some(cause) {
+    io.print_error("Your game wasn't saved: {cause.explanation}")
+  }
+
+  outcome.ending
 }
 
 fn main() -> u8 {

@@ -65,6 +65,15 @@ test "a game with no folder to save in says so" with scenarios {
   })
 }
 
+test "a game that's stopped by a signal says nothing" with scenarios {
+  on_machine(() => {
+    _ = start()
+    second = start()
+    second.signal(:term)
+    expect second.wait_for_exit(5s) is not none and screen(second).is_blank()
+  })
+}
+
 // What a lone copy says as it's left, by when the mishap came.
 table Mishap      | before_start: Str | during_play: Str | after_last_move: Str {
   nothing         | ""                | ""               | ""

@@ -15,15 +15,25 @@ pub type SaveFile {
   last_good: List<u8>? = none,
   // Even a write that fails may have replaced the file.
   last_tried: List<u8>? = none,
-  // Whether the file holds the game that was last given to `keep`.
-  pub readonly is_saved: Bool = false,
+  // What became of the game that was last given to `keep`.
+  pub readonly status: Status = :unsaved(:unusable),
   trouble: Trouble? = none,
+}
+
+pub type Status = saved | practice | unsaved(Cause)
+
+// Why a game isn't saved.
+pub table Cause | explanation: Str {
+  second_copy   | "another copy was running."
+  replaced      | "the save was replaced while you played."
+  unusable      | "the save can't be read or written."
 }
 
 // What the player has to be told about a save that couldn't be played.
 pub type Trouble = unreadable | damaged | set_aside(name: Text)
 
-// The file holds a game that this run hasn't seen.
+// The file holds a game that this run hasn't seen, or another copy has taken it since this one
+// began.
 type SavedElsewhere {}
 
 // The lock on the save's folder, which keeps other copies from writing there. It's kept apart from
@@ -47,28 +57,36 @@ fn holds_lock(folder: Path) -> Bool {
   file_details.metadata(folder, follow: true) is some(found) and FolderLock.is_on(found)
 }
 
-// Makes the folder if it's missing. Fails with `busy` if another copy has it.
-fn lock_folder(folder: Path) -> LockedFolder {
-  io.make_folders(folder)
-  lock = io.lock("{folder}/", wait: 0s)
+// Makes the folder if it's missing. Returns none if another copy has it.
+fn lock_folder(folder: Path) -> LockedFolder? {
+  if not io.exists(folder) { io.make_folders(folder) }
+  lock = io.lock("{folder}/", wait: 0s) catch io.Error { reason: :busy, .. } { return none }
+
+  // This comes after the lock, so that a second copy knows what it is even on a failing disk.
+  io.sync_parent(folder)
   identity = file_details.metadata_of(lock.file)
   LockedFolder { lock, identity }
 }
 
-// For a game that isn't saved.
-pub fn SaveFile.unused() -> SaveFile { SaveFile {} }
+pub fn SaveFile.for_practice() -> SaveFile { SaveFile { status: :practice } }
 
 // Returns the save, and the game that it holds, if there's one to play.
 pub fn SaveFile.open(new_level: Level?) -> (SaveFile, Game?) {
-  folder = (state_folder() catch _ { none }) else return (SaveFile.unused(), none)
+  folder = (state_folder() catch _ { none }) else return (SaveFile {}, none)
   var save = SaveFile { folder }
 
   // A second copy never writes. After any other failure, each write tries for the lock again.
-  FolderLock.hold(lock_folder(folder)) catch e {
-    if e.reason is :busy { save.folder = none }
+  {
+    match lock_folder(folder) {
+      some(locked) => FolderLock.hold(locked)
+      none => save = SaveFile { status: :unsaved(:second_copy) }
+    }
+  } catch _ {}
+
+  contents = read(folder) catch _ {
+    return (SaveFile { status: save.status, trouble: :unreadable }, none)
   }
 
-  contents = read(folder) catch _ { return (SaveFile { trouble: :unreadable }, none) }
   found = contents else return (save, none)
   game = decode(found, new_level)
   if game is none { save.trouble = :damaged } else { save.last_good = found }
@@ -80,15 +98,35 @@ pub fn SaveFile.take_trouble(edit self) -> Trouble? { @trouble.take() }
 
 pub fn SaveFile.keep(edit self, game: Game) {
   folder = copy @folder else return
-  @is_saved = false
-  @write(folder, encode(game)) catch _ { return }
-  @is_saved = true
+  @write(folder, encode(game)) catch e {
+    @status = :unsaved(if e is SavedElsewhere(_) { :replaced } else { :unusable })
+    return
+  }
+
+  @status = :saved
+}
+
+// Keeps the game for the last time. Returns why it isn't saved, unless it is or this is practice.
+pub fn SaveFile.finish(edit self, game: Game) -> Cause? {
+  contents = encode(game)
+  was_saved = @status is :saved and @last_good == contents
+  @keep(game)
+  :unsaved(cause) = @status else return none
+
+  // That write wasn't needed if the file still holds this very game.
+  is_intact = @folder is some(folder) and (read(folder) catch _ { none }) == contents
+  if was_saved and is_intact { none } else { cause }
 }
 
 // Starts again if the folder is replaced meanwhile, so that the game ends up in one that's locked.
 fn SaveFile.write(edit self, folder: Path, contents: List<u8>) {
   loop {
-    new_lock = if holds_lock(folder) { none } else { lock_folder(folder) }
+    new_lock = if holds_lock(folder) {
+      none
+    } else {
+      some(lock_folder(folder) else fail SavedElsewhere {})
+    }
+
     @make_way(folder)
 
     // Only now is the lock kept, since a copy that can't save here mustn't keep others from saving.

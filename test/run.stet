@@ -17,6 +17,7 @@ fn start() -> Running {
   options = exec.Start {
     input: :terminal,
     output: :terminal,
+    error: :pipe,
     rows: 24,
     columns: 80,
     input_permit: exec.any_input(),
@@ -53,11 +54,16 @@ fn Running.next_output(self) -> List<u8>? {
   tasks.limit_waits(30s, () => terminal.next())
 }
 
-fn Running.quit(self) {
+// `warning` is all that it should print on standard error.
+fn Running.quit(self, warning: Str = "") {
   @press("q")
 
   // Read to the end, since it can't end while the terminal's buffer is full.
   while @next_output() is not none {}
+  errors = Exec.stream(@child, :error) else panic("it has no standard error")
+  var printed = List<u8>()
+  while errors.next() is some(piece) { printed.extend(piece) }
+  if printed != warning.bytes { panic("it printed {printed.utf8_lossy()}") }
   if not exec.wait_for_end(@child) is :exited(0) { panic("it didn't end cleanly") }
 }
 
@@ -99,7 +105,7 @@ fn win_after_a_restart() {
   second.wait_for("Not saved")
   second.press("[")
   second.wait_for("Level 11 of 12")
-  second.quit()
+  second.quit("Your game wasn't saved: another copy was running.\n")
 
   game.press("\r")
   game.wait_for("Solved")
@@ -120,7 +126,7 @@ fn start_with_a_pipe_for_a_save() {
   file_details.make_pipe("state/fold-and-punch/save", 0o600)
   var game = start()
   game.wait_for("can't be read")
-  game.quit()
+  game.quit("Your game wasn't saved: the save can't be read or written.\n")
 }
 
 fn main() {
