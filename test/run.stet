@@ -6,26 +6,36 @@ import exec
 import file_details
 import io
 import settings
+import system { Setting }
 import tasks
 import extra/tui
 
 // A running copy of the game. Its output is played on `screen`, which is a terminal emulator.
 type Running { child: exec.Child, screen: tui.Pane }
 
-fn start() -> Running {
-  program = settings.program("PROGRAM") else panic("PROGRAM isn't set")
+// A variable that holds the full path of a name in the script's own folder.
+fn full_path(variable: Setting, name: Str) -> exec.EnvVar {
+  exec.any_env(variable, "{io.real_path(".")}/{name}")
+}
+
+fn start() -> Running { start_in(".", full_path("XDG_STATE_HOME", "state")) }
+
+fn start_in(folder: Path, state_home: exec.EnvVar, level: Int? = none) -> Running {
+  program = settings.text("PROGRAM") else panic("PROGRAM isn't set")
+  command: exec.Command = if level is some(n) { "{program} --level {n}" } else { "{program}" }
   options = exec.Start {
     input: :terminal,
     output: :terminal,
     error: :pipe,
+    folder,
     rows: 24,
     columns: 80,
     input_permit: exec.any_input(),
     // The script starts in an empty folder, and must never touch the real save.
-    settings: [exec.EnvVar { name: "XDG_STATE_HOME", value: "state" }],
+    settings: [state_home, full_path("HOME", "home")],
   }
 
-  :started(child) = exec.start(program, options) else panic("it didn't start")
+  :started(child) = exec.start(command, options) else panic("it didn't start")
   var game = Running { child, screen: tui.Pane.new(80, 24, 0) }
   game.wait_for("q quit")
   game
@@ -129,8 +139,25 @@ fn start_with_a_pipe_for_a_save() {
   game.quit("Your game wasn't saved: the save can't be read or written.\n")
 }
 
+fn start_from_two_folders_with_a_relative_state_home() {
+  for name in ["home", "x", "y"] { io.make_folders("./{name}") }
+  relative = exec.EnvVar { name: "XDG_STATE_HOME", value: "state" }
+  first = start_in("x", relative, level: 5)
+  first.quit()
+  again = start_in("y", relative)
+  again.quit()
+
+  if not first.shown().contains("Level 5 of 12") or again.shown() != first.shown() {
+    panic("the game didn't carry on")
+  }
+
+  if not io.exists("home/.local/state/fold-and-punch/save") { panic("the save isn't at home") }
+  if not (io.list_names("x") + io.list_names("y")).is_empty() { panic("it wrote where it started") }
+}
+
 fn main() {
   make_holes_until_killed()
   win_after_a_restart()
   start_with_a_pipe_for_a_save()
+  start_from_two_folders_with_a_relative_state_home()
 }
