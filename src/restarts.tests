@@ -164,12 +164,30 @@ test "undo reaches the last 50 puzzles after a restart" with scenarios {
   })
 }
 
-test "without XDG_STATE_HOME, the save is under the home folder" with scenarios {
-  unset = each("OTHER=", "XDG_STATE_HOME=")
-  scenarios.run(main.main, autostart: false, settings: ["HOME=/home/me", unset], () => {
+test "the save is under the home folder, unless XDG_STATE_HOME is a full path" with scenarios {
+  value = each("", "/", "./", "../", "~/", " /") + each("", "state", "a/b/", ".state")
+  setting = each("OTHER", "XDG_STATE_HOME") + "={value}"
+  parent = if setting.starts_with("XDG_STATE_HOME=/") { value } else { "/home/me/.local/state" }
+  scenarios.run(main.main, autostart: false, settings: ["HOME=/home/me", setting], () => {
     quit(start())
-    expect read_file_bytes("/home/me/.local/state/fold-and-punch/save") is not none
+    files = main_host().edit_disk(disk => disk.files.keys())
+    expect files == ["{parent.trim_suffix("/")}/fold-and-punch/save"]
   })
+}
+
+test "a save under a relative XDG_STATE_HOME is neither played nor changed" with scenarios {
+  scenarios.run(
+    main.main,
+    autostart: false,
+    settings: ["HOME=/home/me", "XDG_STATE_HOME=state"],
+    () => {
+      write_file("state/fold-and-punch/save", first_format_contents())
+      game = start()
+      expect screen(game).contains("Level 1 of 12")
+      quit(game, "a")
+      expect read_file_bytes("state/fold-and-punch/save") == first_format_contents()
+    },
+  )
 }
 
 // The game wrote this before a puzzle could be started over. It left level 1 after a fold and a
@@ -185,10 +203,13 @@ const first_format_save = """
   8bad828badf8b20302c01cfc828badf8b2010282503bad42c01cfc828badf8b2010201
   """
 
+fn first_format_contents() -> List<u8> {
+  codec.from_hex(first_format_save.replace("\n", "")) else panic("it isn't hex")
+}
+
 test "a save in the first format carries on" with scenarios {
   on_machine(() => {
-    contents = codec.from_hex(first_format_save.replace("\n", "")) else panic("it isn't hex")
-    write_file(save_path, contents)
+    write_file(save_path, first_format_contents())
     game = start()
     expect screen(game).contains("Level 2 of 12    Folds ◆ ◇    Punches ● ○")
     expect not screen(game).contains("Not saved")
