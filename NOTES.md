@@ -1,5 +1,9 @@
 # Notes
 
+## Open question
+- Should a relative `HOME` count as unset, as a relative `XDG_STATE_HOME` does? It's used as it is,
+  so the save then depends on where I start the game. Ignoring it would leave nowhere to save.
+
 ## Rules that must always hold
 1. Every puzzle I'm dealt can be solved with the folds and punches it allows.
 2. My holes land where they would on real paper, even if a flap overhangs the edge or covers only
@@ -68,6 +72,7 @@
   screen had shown. A killed game may lose where I had moved the tool since then.
 - `--level` leaves the saved puzzle as `[` or `]` would, even for the same level. `--seed` begins
   with an empty record, and neither reads nor writes the save.
+- A save that was made under a relative `XDG_STATE_HOME` is neither played nor moved.
 - A save that's damaged, or holds a game that the rules wouldn't allow, is never played or
   overwritten. It's kept under a new name, which the screen gives, and the game starts as with none.
 - A save that can't be read at all is left alone for that run, and the game starts as with none.

@@ -163,9 +163,13 @@ fn set_aside(folder: Path) -> Text {
   }
 }
 
+// A relative XDG_STATE_HOME counts as unset, or the save would depend on where the game is started.
 fn state_folder() -> Path? {
-  settings.path("XDG_STATE_HOME/fold-and-punch")
-    else settings.path("HOME/.local/state/fold-and-punch")
+  if settings.text("XDG_STATE_HOME") is some(state_home) and state_home.starts_with("/") {
+    return settings.path("XDG_STATE_HOME/fold-and-punch")
+  }
+
+  settings.path("HOME/.local/state/fold-and-punch")
 }
 
 // Returns none if there's no save.
