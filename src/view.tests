@@ -70,6 +70,13 @@ test "undo gives back the screen" {
   expect screen_after(1, "{left}a u\x7f").text() == screen_after(1, left).text()
 }
 
+test "Backspace undoes when it's sent as Ctrl-H, and isn't a hint" {
+  var player = Player(1, seed: 1)
+  expect player.press("a\x08").text().contains("Folds ◆    Punches ● ●")
+  _ = player.press("a{right} {up} \r")
+  expect player.wait(1s).text().contains("Counts as unaided.")
+}
+
 test "every level fits on 80 by 24" {
   var player = Player(each(1..=last_level))
   text = player.press("").text()
