@@ -1,3 +1,4 @@
+import bytes
 import extra/tui { Color, Frame }
 import ./helpers { pattern }
 import ./levels { Level }
@@ -75,6 +76,24 @@ test "Backspace undoes when it's sent as Ctrl-H, and isn't a hint" {
   expect player.press("a\x08").text().contains("Folds ◆    Punches ● ●")
   _ = player.press("a{right} {up} \r")
   expect player.wait(1s).text().contains("Counts as unaided.")
+}
+
+test "a key does the same in each way that terminals send it, wherever I am" {
+  (usual, other) = each(
+    ("u", "\x7f"),
+    ("u", "\x08"),
+    (up, "\x1bOA"),
+    (down, "\x1bOB"),
+    (right, "\x1bOC"),
+    (left, "\x1bOD"),
+  )
+
+  before = each("", "a", "a  ", "ah", "aww\r", "\r", "ac", "n", "ar")
+  var one = Player(2), another = Player(2)
+  _ = (one.press(before), another.press(before))
+  (one.page.trouble, another.page.trouble) = (:damaged, :damaged)
+  expect another.press(other).runs() == one.press(usual).runs()
+  expect bytes.encode(another.state.saved()) == bytes.encode(one.state.saved())
 }
 
 test "every level fits on 80 by 24" {
