@@ -70,7 +70,7 @@ fn play(edit state: Game, edit page: Page) -> Bool {
   was_solved = state.is_solved()
   var has_moved = false
   for (key, action) in keys {
-    if ui.is_pressed(key) {
+    if is_key_pressed(key) {
       page.trouble = none
       state.act(action)
       if action is not :nudge(_) | :swap_tool { has_moved = true }
@@ -84,6 +84,11 @@ fn play(edit state: Game, edit page: Page) -> Bool {
   }
 
   has_moved or state.is_solved() != was_solved
+}
+
+// Some terminals send Backspace as Ctrl-H.
+fn is_key_pressed(key: Key) -> Bool {
+  ui.is_pressed(key) or (key is :backspace and ui.is_pressed(:char('h'), mods: :ctrl))
 }
 
 fn draw_game(state: Game, page: Page) {
