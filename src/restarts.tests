@@ -255,6 +255,18 @@ test "a save that's damaged during a run is set aside too" with scenarios {
   })
 }
 
+test "a hint is shown together with the name of the save that it set aside" with scenarios {
+  on_machine(() => {
+    game = start("--level 12")
+    write_file(save_path, concat([save_contents(), "x"]))
+    shown = press(game, "h")
+    expect shown.contains("Hint: press ")
+    expect shown.contains(" on this line.") or shown.contains("Space to punch here.")
+    expect shown.contains("set aside as damaged-1")
+    expect shown.contains("Paper") and shown.contains("Target")
+  })
+}
+
 test "a save that can't be read is left alone for the whole run" with scenarios {
   on_machine(() => {
     quit(start("--level 4"))
