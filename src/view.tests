@@ -179,6 +179,44 @@ test "a hint names its key, even after a miss" {
   expect screen_after(1, "hah h h").text().contains("Hint: press Enter")
 }
 
+// Asks for a hint, and expects all of it to show beside each message about the save.
+fn expect_hint_shows(edit player: Player) {
+  alone = player.press("h").text()
+  hint = alone.lines()[21].trim()
+  expect hint.starts_with("Hint: ")
+
+  troubles: List<(Trouble, Str)> = [
+    (:unreadable, "can't be read"),
+    (:damaged, "damaged"),
+    (:set_aside("damaged-1"), "set aside as damaged-1"),
+    (:set_aside("damaged-1000"), "damaged-1000"),
+  ]
+
+  for (trouble, said) in troubles {
+    player.page.trouble = trouble
+    text = player.press("").text()
+    expect text.contains(hint) and text.contains(said) and not text.contains("…")
+    expect text.contains("Paper") and text.contains("Target")
+    expect text.lines()[22..] == alone.lines()[22..]
+
+    // Only a long name may take a row from the boards.
+    if said != "damaged-1000" { expect text.lines()[..21] == alone.lines()[..21] }
+  }
+}
+
+test "no message hides a hint, on the way to a win or to a dead end" {
+  var player = Player(each(1..=last_level))
+  player.page.is_saved = false
+  for move in copy player.state.round.puzzle.solution.moves {
+    expect_hint_shows(edit player)
+    _ = player.make(move)
+  }
+
+  expect_hint_shows(edit player)
+  expect player.press("c\t {left} h").text().contains("there's no way to win")
+  expect_hint_shows(edit player)
+}
+
 test "the crease isn't offered once the folds are used up" {
   expect screen_after(1, "\t").text().contains("Tab crease")
   text = screen_after(1, "a").text()
