@@ -25,6 +25,7 @@
 12. While the copy that last wrote my save is running, no other copy writes it, unless its folder has
     been replaced or removed since.
 13. Except in practice, when I quit, either my game is saved or I'm told that it wasn't.
+14. No other message hides a hint that I've just asked for.
 
 ## Other rules
 - One press opens every fold in turn. Creases are never diagonal, and I may fold after punching.
@@ -75,6 +76,8 @@
 - A save that was made under a relative `XDG_STATE_HOME` is neither played nor moved.
 - A save that's damaged, or holds a game that the rules wouldn't allow, is never played or
   overwritten. It's kept under a new name, which the screen gives, and the game starts as with none.
+- If `h` finds the save damaged, its new name follows the hint on the same row. If they don't fit,
+  they take a row from the boards. It still takes the place of any other message.
 - A save that can't be read at all is left alone for that run, and the game starts as with none.
 - If the save can't be written, play goes on and the last good save stays whole. The next move tries
   again, and so does quitting.

@@ -44,7 +44,7 @@ table fold_key(toward: Direction) -> Char {
 pub data Page {
   shows_record: Bool = false,
   is_saved: Bool = true,
-  // This takes the message's place until the next of the game's keys.
+  // This is shown until the next of the game's keys.
   trouble: Trouble? = none,
 }
 
@@ -94,11 +94,21 @@ fn is_key_pressed(key: Key) -> Bool {
 fn draw_game(state: Game, page: Page) {
   centered_row(header(state))
   ui.canvas((edit frame) => boards.draw(edit frame, state))
-  centered_row(
-    if page.trouble is some(trouble) { trouble_message(trouble) } else { message(state) }
-  )
+  draw_message(state, page)
   centered_row(credit_shown(state) + key_help(move_keys(state) + [("c", "start over")]))
   centered_row(save_warning(page) + key_help(game_keys(state)))
+}
+
+// Trouble with the save takes the place of any message but a hint, which the player has paid for.
+// Those two share a row if they fit, since level 2's boards would shrink to make room for another.
+fn draw_message(state: Game, page: Page) {
+  trouble = page.trouble else return centered_row(message(state))
+  (in_full, in_brief) = trouble_texts(trouble)
+  if state.notice is some(:hint(_)) {
+    ui.styled_text(message(state) + highlighted(" {in_brief}"), wraps: true, align: :center)
+  } else {
+    centered_row(highlighted(in_full))
+  }
 }
 
 fn draw_record(record: Record, page: Page) {
@@ -149,9 +159,7 @@ fn tokens(left: Size, limit: Size, unused: Str, used: Str) -> Text {
 }
 
 fn message(state: Game) -> List<Run> {
-  if state.notice is some(notice) {
-    return [Run { text: notice_text(notice), style: Style { color: :yellow } }]
-  }
+  if state.notice is some(notice) { return highlighted(notice_text(notice)) }
 
   match state.stage {
     :working if state.round.punches_left() == 0 => [Run { text: "Press Enter to open the paper." }]
@@ -164,14 +172,18 @@ fn message(state: Game) -> List<Run> {
   }
 }
 
-fn trouble_message(trouble: Trouble) -> List<Run> {
-  text: Text = match trouble {
-    :unreadable => "Your save can't be read, so it's left alone and this is a new game."
-    :damaged => "Your save is damaged, so it's left alone and this is a new game."
-    :set_aside(name) => "Your save was damaged, so it was set aside as {name}."
-  }
+fn highlighted(text: Str) -> List<Run> { [Run { text, style: Style { color: :yellow } }] }
 
-  [Run { text, style: Style { color: :yellow } }]
+// Returns the full wording, and a brief one to go beside a hint.
+fn trouble_texts(trouble: Trouble) -> (Text, Text) {
+  match trouble {
+    :unreadable =>
+      ("Your save can't be read, so it's left alone and this is a new game.", "Save can't be read")
+    :damaged =>
+      ("Your save is damaged, so it's left alone and this is a new game.", "Save is damaged")
+    :set_aside(name) =>
+      ("Your save was damaged, so it was set aside as {name}.", "Save set aside as {name}")
+  }
 }
 
 fn verdict(state: Game) -> List<Run> {
