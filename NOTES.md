@@ -16,7 +16,8 @@
 7. Quitting and starting again changes nothing. The same keys then give the same game and record as
    if I'd never stopped, within the last 50 puzzles that I left.
 8. A puzzle counts at most once, only if I solved it, and never as unaided if I had a hint on it
-   first. No key ever lowers a count.
+   first, in this run or in one that saved it. A hint in a game that isn't being saved isn't known to
+   any other run. No key ever lowers a count.
 9. Whatever the save holds, I never get a puzzle that can't be solved, or more folds or punches than
    it allows.
 10. Starting over gives me the same puzzle, on a flat sheet with no holes, with exactly the folds and
@@ -29,7 +30,7 @@
 
 ## Other rules
 - One press opens every fold in turn. Creases are never diagonal, and I may fold after punching.
-- `q` quits without asking.
+- `q` quits without asking. Capital letters do nothing.
 - With no color, a hole may hide its cell's layers.
 - A puzzle counts as solved only once the paper is open. Opening is free, and can be done at any time.
 - A fold key or Space for a tool that isn't in hand only picks that tool up. After the last fold,
@@ -76,8 +77,10 @@
 - A save that was made under a relative `XDG_STATE_HOME` is neither played nor moved.
 - A save that's damaged, or holds a game that the rules wouldn't allow, is never played or
   overwritten. It's kept under a new name, which the screen gives, and the game starts as with none.
+  One that's found as I quit is set aside without a word, and my game is saved in its place.
 - If `h` finds the save damaged, its new name follows the hint on the same row. If they don't fit,
   they take a row from the boards. It still takes the place of any other message.
+- An older build needn't read a newer save, and may set it aside as damaged.
 - A save that can't be read at all is left alone for that run, and the game starts as with none.
 - If the save can't be written, play goes on and the last good save stays whole. The next move tries
   again, and so does quitting.

@@ -1,4 +1,5 @@
 # Reviews
+All that the two reviews of 2027-01-06 found has since been mended, or settled as NOTES.md says.
 
 ## 2027-01-06, at b830beb
 One bug, in saving, which needs the save's folder to be replaced during play. None was found in

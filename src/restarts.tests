@@ -394,6 +394,17 @@ test "a second copy begins from the save, and never writes it" with scenarios {
   })
 }
 
+test "a hint in a second copy isn't known to any other run" with scenarios {
+  on_machine(() => {
+    first = start()
+    second = start()
+    expect press(second, "h").contains("Hint: ")
+    quit(second)
+    game = restart(first)
+    expect press(game, "{winning_keys()}\r").contains("Counts as unaided.")
+  })
+}
+
 test "a second copy doesn't set a damaged save aside" with scenarios {
   on_machine(() => {
     _ = start()
