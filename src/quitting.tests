@@ -102,6 +102,7 @@ fn Mishap.strike(self, older: [u8]) {
 }
 
 test "whatever goes wrong, I'm told why, or else my game comes back" with scenarios {
+  set_time_limit(120s)
   on_machine(() => {
     (mishap, timing) = (each(Mishap.all), each(Timing.all))
     quit(start())
