@@ -3,7 +3,7 @@ import io
 import extra/tui
 import server/scenarios { HostProcess, main_host, read_file_bytes, start_command, wait, write_file }
 import ./main
-import ./player { record_shown }
+import ./player { hinted_key, record_shown }
 
 pub const folder = "/state/fold-and-punch"
 pub const save_path = "{folder}/save"
@@ -52,9 +52,7 @@ pub fn record_of(game: HostProcess) -> Text {
 }
 
 pub fn follow_hint(game: HostProcess) -> Text {
-  shown = press(game, "h", time_to_save)
-  (_, some(hint)) = shown.cut_text("Hint: press ") else panic("there's no hint")
-  press(game, if hint.starts_with("Space") { " " } else { hint[..1] }, time_to_save)
+  press(game, hinted_key(press(game, "h", time_to_save)), time_to_save)
 }
 
 pub fn save_contents() -> List<u8> { read_file_bytes(save_path) else panic("there's no save") }

@@ -76,6 +76,12 @@ fn Player.press_noting(edit self, key: Str, edit typed: Text) {
   typed.add(key)
 }
 
+// Returns the key that makes the fold or the punch that this screen's hint names.
+pub fn hinted_key(screen: Str) -> Text {
+  (_, some(hint)) = screen.cut_text("Hint: press ") else panic("there's no hint")
+  if hint.starts_with("Space") { " " } else { hint[..1] }
+}
+
 // Returns the rows of the record on this screen that aren't all 0, as in "Level 2 0 1, Total 0 1".
 pub fn record_shown(screen: Str) -> Text {
   rows = screen.lines().map(line => line.words().list().join(" "))

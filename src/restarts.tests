@@ -10,7 +10,7 @@ import server/scenarios {
 import ./game { Game, SavedGame }
 import ./machine {
   folder, follow_hint, on_machine, press, quit, record_of, restart, save_contents, save_path,
-  screen, start, time_to_save,
+  screen, start, time_to_save, leave, win,
 }
 import ./main
 import ./player { Player, left, record_shown, right, up }
@@ -118,6 +118,16 @@ test "undo takes back a start over after a restart, or after leaving the puzzle"
   })
 }
 
+test "a restart after quitting from the record shows the game, with its hint" with scenarios {
+  on_machine(() => {
+    first = start()
+    hinted = press(first, "h")
+    expect press(first, "r").contains("Your record")
+    expect leave(first) == ""
+    expect screen(start()) == hinted and hinted.contains("Hint: ")
+  })
+}
+
 test "a hangup keeps the tool's place" with scenarios {
   on_machine(() => {
     first = start()
@@ -181,11 +191,11 @@ test "a save under a relative XDG_STATE_HOME is neither played nor changed" with
     autostart: false,
     settings: ["HOME=/home/me", "XDG_STATE_HOME=state"],
     () => {
-      write_file("state/fold-and-punch/save", first_format_contents())
+      write_file("state/fold-and-punch/save", from_hex(first_format_save))
       game = start()
       expect screen(game).contains("Level 1 of 12")
       quit(game, "a")
-      expect read_file_bytes("state/fold-and-punch/save") == first_format_contents()
+      expect read_file_bytes("state/fold-and-punch/save") == from_hex(first_format_save)
     },
   )
 }
@@ -203,19 +213,50 @@ const first_format_save = """
   8bad828badf8b20302c01cfc828badf8b2010282503bad42c01cfc828badf8b2010201
   """
 
-fn first_format_contents() -> List<u8> {
-  codec.from_hex(first_format_save.replace("\n", "")) else panic("it isn't hex")
+fn from_hex(lines: Str) -> List<u8> {
+  codec.from_hex(lines.replace("\n", "")) else panic("it isn't hex")
 }
 
 test "a save in the first format carries on" with scenarios {
   on_machine(() => {
-    write_file(save_path, first_format_contents())
+    write_file(save_path, from_hex(first_format_save))
     game = start()
     expect screen(game).contains("Level 2 of 12    Folds ◆ ◇    Punches ● ○")
     expect not screen(game).contains("Not saved")
     expect press(game, "uuu").contains("Level 1 of 12    Folds ◇    Punches ● ○")
     _ = press(game, "]")
     expect press(game, "{winning_keys()}\r", 2s).contains("Counts as with hints.")
+  })
+}
+
+// The game wrote this once a puzzle could be started over. It started over at level 1, and won with
+// hints. At level 2 it started over from the marks, made a fold and asked for a hint.
+const second_format_save = """
+  5bb1517184bf62c47f80989aa6883407a20d84117712684e8b5ab25f447c61c158bd82fc01a67503c03afe641f2299c6
+  915ab79ee71ff8a0039a8553b87b1fa205f412b5ceb09a1ff653b6c0a4bf9b70a104340777128b5ab25f63c158bd82fc
+  01a67503c03afec158bd82fc01a67503c06348c11cfc828badf8b20101c09717a302503bad42c1c4abc08bad828badf8
+  b20303c1c4abc0f8b2828badf8b20103c01cfc828badf8b2010182503bad42c01cfc828badf8b20101c0900964c158bd
+  82fc01a67503c03afec158bd82fc01a67503c06348c11cfc828badf8b20201c11cfc828badf8b20000a102503bad42c1
+  c4abc08bad828badf8b2030382503bad42c1c4abc0f8b2828badf8b20103020164820033447ca4028badf8b202000300
+  0003050301c16d99c0bd05820033447ca8028badf8b20000050002010301020403040005050502c04127a1083407a20d
+  84117712684e8b5ab25f447c63c158bd82fc01a67503c03afec11cfc828badf8b20200c11cfc828badf8b20003641f94
+  b6f95b8107a5fb1f213b3c72eb39b5b91ff7dfbe63dec2c1861ffabc2ced2c109c1fa104340777128b5ab25f62c158bd
+  82fc01a67502c06348c11cfc828badf8b20301c09009a202503bad42c1c4abc0f8b2828badf8b20302c01cfc828badf8
+  b2030182503bad42c01cfc828badf8b20301c0971763c158bd82fc01a67503c03afec11cfc828badf8b20003c11cfc82
+  8badf8b20200a302503bad42c1c4abc08bad828badf8b20302c01cfc828badf8b20200c01cfc828badf8b2000382503b
+  ad42c01cfc828badf8b2000301
+  """
+
+test "a save in the second format carries on" with scenarios {
+  on_machine(() => {
+    write_file(save_path, from_hex(second_format_save))
+    game = start()
+    expect screen(game).contains("Level 2 of 12    Folds ◆ ◇    Punches ● ●")
+    expect screen(game).contains("Hint: press w") and not screen(game).contains("Not saved")
+    expect record_of(game) == "Level 1 0 1, Total 0 1"
+    expect press(game, "uu").contains("✓ 0 matching   ✗ 4 extra   ? 8 missing")
+    expect press(game, "uuuuu").contains("Counts as with hints.")
+    expect press(game, "uuuuu").contains("Level 1 of 12    Folds ◇    Punches ● ○")
   })
 }
 
@@ -252,6 +293,33 @@ test "a save that's damaged during a run is set aside too" with scenarios {
     expect press(game, "a").contains("set aside as damaged-1.")
     expect read_file_bytes("{folder}/damaged-1") == copy "oops".bytes
     expect screen(restart(game)).contains("Folds ◇")
+  })
+}
+
+test "a save that's found damaged on quitting is set aside without a word" with scenarios {
+  on_machine(() => {
+    game = start("--level 4")
+    folded = press(game, "a")
+    damaged = concat([save_contents(), "x"])
+    write_file(save_path, damaged)
+    expect leave(game) == ""
+    expect read_file_bytes("{folder}/damaged-1") == damaged
+    expect screen(start()) == folded and not folded.contains("save")
+  })
+}
+
+test "a save that was set aside is played once it's mended and renamed" with scenarios {
+  on_machine(() => {
+    first = start()
+    solved = win(first)
+    quit(first)
+    good = save_contents()
+    expect_set_aside(concat([good, "x"]), "damaged-1")
+
+    remove_file("{folder}/damaged-1")
+    write_file(save_path, good)
+    game = start()
+    expect screen(game) == solved and record_of(game) == "Level 1 0 1, Total 0 1"
   })
 }
 

@@ -2,7 +2,7 @@ import bytes
 import extra/tui { Color, Frame }
 import ./helpers { pattern }
 import ./levels { Level }
-import ./player { Player, arrow, down, left, letter, record_shown, right, up }
+import ./player { Player, arrow, down, hinted_key, left, letter, record_shown, right, up }
 
 // Waits for any flap to land. The screen is narrow, so that each cell has one row.
 fn screen_after(level: Level, typed: Str) -> Frame {
@@ -431,4 +431,49 @@ fn solve_afresh(edit player: Player) -> Text {
   text = solve(edit player)
   expect text.contains("Solved")
   text
+}
+
+test "capital letters do nothing" {
+  var player = Player(2, seed: 1)
+  before = player.press_and_land("a")
+  for key in ["W", "A", "S", "D", "U", "C", "H", "N", "R", "Q"] {
+    expect player.press(key).runs() == before.runs() and not player.session.has_quit()
+  }
+}
+
+test "n before a win's last flap lands goes up a level, and the win counts only after undo" {
+  var player = Player(1, seed: 1)
+  expect player.press("a{right} {up} \rn").text().contains("Level 2 of 12")
+  expect record_shown(player.press("r").text()) == ""
+
+  back = player.press("ru").text()
+  expect back.contains("Level 1 of 12") and back.contains("Solved!")
+  expect back.contains("Counts as unaided.")
+  expect record_shown(player.press("r").text()) == "Level 1 1 0, Total 1 0"
+}
+
+test "a win at the last level says so, and leads to another puzzle there" {
+  var player = Player(last_level, seed: 1)
+  for _ in 0..8 { _ = player.press(hinted_key(player.press("h").text())) }
+  _ = player.press("\r")
+  solved = player.wait(3s)
+  expect solved.text().contains("Solved, at the hardest level!")
+  expect solved.text().contains("n play another")
+  expect player.press("]").runs() == solved.runs()
+
+  next = player.press("n")
+  expect next.text().contains("Level 12 of 12")
+  expect cells_shown(next, is_target: true) != cells_shown(solved, is_target: true)
+}
+
+test "a terminal that's too small has no boards until it's enlarged again" {
+  var player = Player(last_level, seed: 1)
+  before = player.press_and_land("a")
+  player.session.resize((60, 15))
+  small = player.press("").text()
+  expect small.contains("Enlarge the terminal to 80 by 24.")
+  expect not small.contains("Paper") and not small.contains("Target")
+
+  player.session.resize((80, 24))
+  expect player.press("").runs() == before.runs()
 }

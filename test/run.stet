@@ -18,9 +18,16 @@ fn full_path(variable: Setting, name: Str) -> exec.EnvVar {
   exec.any_env(variable, "{io.real_path(".")}/{name}")
 }
 
-fn start() -> Running { start_in(".", full_path("XDG_STATE_HOME", "state")) }
+fn start() -> Running {
+  start_in(".", full_path("XDG_STATE_HOME", "state"), full_path("HOME", "home"))
+}
 
-fn start_in(folder: Path, state_home: exec.EnvVar, level: Int? = none) -> Running {
+fn start_in(
+  folder: Path,
+  state_home: exec.EnvVar,
+  home: exec.EnvVar,
+  level: Int? = none,
+) -> Running {
   program = settings.text("PROGRAM") else panic("PROGRAM isn't set")
   command: exec.Command = if level is some(n) { "{program} --level {n}" } else { "{program}" }
   options = exec.Start {
@@ -32,7 +39,7 @@ fn start_in(folder: Path, state_home: exec.EnvVar, level: Int? = none) -> Runnin
     columns: 80,
     input_permit: exec.any_input(),
     // The script starts in an empty folder, and must never touch the real save.
-    settings: [state_home, full_path("HOME", "home")],
+    settings: [state_home, home],
   }
 
   :started(child) = exec.start(command, options) else panic("it didn't start")
@@ -142,9 +149,9 @@ fn start_with_a_pipe_for_a_save() {
 fn start_from_two_folders_with_a_relative_state_home() {
   for name in ["home", "x", "y"] { io.make_folders("./{name}") }
   relative = exec.EnvVar { name: "XDG_STATE_HOME", value: "state" }
-  first = start_in("x", relative, level: 5)
+  first = start_in("x", relative, full_path("HOME", "home"), level: 5)
   first.quit()
-  again = start_in("y", relative)
+  again = start_in("y", relative, full_path("HOME", "home"))
   again.quit()
 
   if not first.shown().contains("Level 5 of 12") or again.shown() != first.shown() {
@@ -155,9 +162,27 @@ fn start_from_two_folders_with_a_relative_state_home() {
   if not (io.list_names("x") + io.list_names("y")).is_empty() { panic("it wrote where it started") }
 }
 
+fn expect_level_with_a_relative_home(folder: Path, expected: Int, level: Int? = none) {
+  unset = exec.EnvVar { name: "XDG_STATE_HOME", value: "" }
+  game = start_in(folder, unset, exec.EnvVar { name: "HOME", value: "home" }, level)
+  game.quit()
+  if not game.shown().contains("Level {expected} of 12") or game.shown().contains("Not saved") {
+    panic("it showed {game.shown()}")
+  }
+}
+
+fn start_from_two_folders_with_a_relative_home() {
+  for name in ["x", "y"] { io.make_folders("./{name}/home") }
+  expect_level_with_a_relative_home("x", expected: 5, level: 5)
+  if not io.exists("x/home/.local/state/fold-and-punch/save") { panic("the save isn't under x") }
+  expect_level_with_a_relative_home("y", expected: 1)
+  expect_level_with_a_relative_home("x", expected: 5)
+}
+
 fn main() {
   make_holes_until_killed()
   win_after_a_restart()
   start_with_a_pipe_for_a_save()
   start_from_two_folders_with_a_relative_state_home()
+  start_from_two_folders_with_a_relative_home()
 }
