@@ -107,13 +107,13 @@ fn target_picture(game: Game, zoom: Zoom) -> Picture {
   picture
 }
 
-fn marked_picture(attempt: Round, zoom: Zoom) -> Picture {
-  var picture = Picture(zoom, attempt.paper.sheet.cells().map(place => {
-    (fill, spot, label) = mark_look(attempt.mark(place))
+fn marked_picture(round: Round, zoom: Zoom) -> Picture {
+  var picture = Picture(zoom, round.paper.sheet.cells().map(place => {
+    (fill, spot, label) = mark_look(round.mark(place))
     Face { place, paper: layer_color(1), fill, spot, label }
   }))
 
-  trace_old_creases(edit picture, attempt.paper)
+  trace_old_creases(edit picture, round.paper)
   picture
 }
 

@@ -297,8 +297,8 @@ fn Game.start_over(edit self) {
   @past_tools = []
 }
 
-fn is_fresh(attempt: Round, stage: Stage) -> Bool {
-  stage is :working and attempt.paper.moves.is_empty()
+fn is_fresh(round: Round, stage: Stage) -> Bool {
+  stage is :working and round.paper.moves.is_empty()
 }
 
 fn Game.pick_up(edit self, kind: Kind) {

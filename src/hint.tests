@@ -3,9 +3,9 @@ import ./puzzle { Puzzle }
 
 // The target is o..o.. and it allows one fold and one punch.
 fn hint_after(moves: [Move]) -> Hint {
-  var attempt = Round.new(Puzzle { solution: paper_after(6, 1, [fold(:right, 2), punch(3, 0)]) })
-  for move in moves { attempt.play(move) }
-  hint_for(attempt)
+  var round = Round.new(Puzzle { solution: paper_after(6, 1, [fold(:right, 2), punch(3, 0)]) })
+  for move in moves { round.play(move) }
+  hint_for(round)
 }
 
 test "a hint gives the next move, or says to open the paper" {
@@ -24,9 +24,9 @@ test "a hint undoes no more than it has to" {
 
 // Folding at line 1 also wins, and the solver would find that first.
 test "a hint folds in half if that will do" {
-  attempt = Round.new(Puzzle {
+  round = Round.new(Puzzle {
     solution: paper_after(4, 1, [fold(:left, 2), punch(0, 0), punch(1, 0), punch(0, 0)]),
   })
 
-  expect hint_for(attempt) == :make(fold(:left, 2))
+  expect hint_for(round) == :make(fold(:left, 2))
 }

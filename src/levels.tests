@@ -8,10 +8,10 @@ test "a dealt puzzle has its level's limits, and can be won" (level: Level, seed
   expect dealt.fold_limit() == wanted.folds and dealt.punch_limit() == wanted.punches
 
   // The solver is shown only the target, and its route has to use every fold and punch.
-  var attempt = Round.new(dealt)
-  route = find_route(attempt, Allowance { folds: wanted.folds, punches: wanted.punches })
-  for move in route else panic("there's no route") { attempt.play(move) }
-  expect attempt.is_won() and attempt.folds_left() == 0 and attempt.punches_left() == 0
+  var round = Round.new(dealt)
+  route = find_route(round, Allowance { folds: wanted.folds, punches: wanted.punches })
+  for move in route else panic("there's no route") { round.play(move) }
+  expect round.is_won() and round.folds_left() == 0 and round.punches_left() == 0
 }
 
 test "a level can be solved without a trick only if it doesn't teach that one" {

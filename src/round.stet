@@ -1,4 +1,4 @@
-// One attempt at a puzzle: the limits, undo, and what counts as a win.
+// A puzzle and the paper that it's played on: the limits, undo, and what counts as a win.
 import ./grid { Cell, Move }
 import ./paper { Paper }
 import ./puzzle { Puzzle }

@@ -160,8 +160,8 @@ fn replayed(puzzle: Puzzle, moves: [Move], past_tools: [Tool], tool: Tool, stage
   round
 }
 
-fn can_hold(tool: Tool, attempt: Round) -> Bool {
-  tool.is_on(attempt.paper) and (tool.kind is :punch or attempt.folds_left() > 0)
+fn can_hold(tool: Tool, round: Round) -> Bool {
+  tool.is_on(round.paper) and (tool.kind is :punch or round.folds_left() > 0)
 }
 
 // An opening pauses only when one fold has just been opened and another is left.
