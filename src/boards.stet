@@ -41,7 +41,7 @@ pub table mark_look(mark: Mark) -> (Color?, Spot?, Str) {
 }
 
 pub fn draw(edit frame: Frame, game: Game) {
-  sheet = game.round.paper.sheet
+  sheet = game.round().paper.sheet
   fits = Zoom.all.last_where(zoom => {
     (columns, rows) = room_needed(sheet, zoom)
     columns <= frame.columns and rows <= frame.rows
@@ -62,9 +62,9 @@ pub fn draw(edit frame: Frame, game: Game) {
   if not game.shows_marks() { frame.append(" numbers are layers", Style { dim: true }) }
   draw_table(edit frame, sheet, zoom, left)
   if game.swing is some(flap) {
-    draw_swing(edit frame, flap, game.round.paper, zoom, left)
+    draw_swing(edit frame, flap, game.round().paper, zoom, left)
   } else if game.shows_marks() {
-    marked_picture(game.round, zoom).paint(edit frame, left)
+    marked_picture(game.round(), zoom).paint(edit frame, left)
   } else {
     draw_paper(edit frame, game, zoom, left)
   }
@@ -81,21 +81,21 @@ fn room_needed(sheet: Sheet, zoom: Zoom) -> (Int, Int) {
 
 // The target also shows where the tool and the earlier creases fall on the opened sheet.
 fn target_picture(game: Game, zoom: Zoom) -> Picture {
-  folded = game.round.paper
+  folded = game.round().paper
   var picture = Picture(zoom, folded.sheet.cells().map(place => Face {
     place,
     paper: target_color,
-    spot: if game.round.puzzle.wants_hole(place) { :disc } else { none },
+    spot: if game.round().puzzle.wants_hole(place) { :disc } else { none },
   }))
 
   trace_old_creases(edit picture, folded)
-  if game.stage is not :working { return picture }
+  if game.stage() is not :working { return picture }
 
-  match game.tool.kind {
-    :punch => for cell in folded.stack_at(game.tool.at) { picture.outline(cell, tool_color) }
+  match game.tool().kind {
+    :punch => for cell in folded.stack_at(game.tool().at) { picture.outline(cell, tool_color) }
     :crease(axis) => {
       positions = folded.positions(axis)
-      crease = game.tool.at.along(axis)
+      crease = game.tool().at.along(axis)
       for line in 1..positions.size {
         if (positions[line - 1] < crease) != (positions[line] < crease) {
           picture.trace_line(axis, line, :solid, tool_color)
@@ -139,11 +139,11 @@ fn draw_table(edit frame: Frame, sheet: Sheet, zoom: Zoom, origin: Cell) {
 
 fn draw_paper(edit frame: Frame, game: Game, zoom: Zoom, origin: Cell) {
   folded = game.shape()
-  var picture = Picture(zoom, stack_faces(folded, game.round.paper))
-  match game.tool.kind {
-    _ if game.stage is not :working => {}
-    :punch => picture.outline(game.tool.at, tool_color)
-    :crease(axis) => picture.trace_line(axis, game.tool.at.along(axis), :solid, tool_color)
+  var picture = Picture(zoom, stack_faces(folded, game.round().paper))
+  match game.tool().kind {
+    _ if game.stage() is not :working => {}
+    :punch => picture.outline(game.tool().at, tool_color)
+    :crease(axis) => picture.trace_line(axis, game.tool().at.along(axis), :solid, tool_color)
   }
 
   picture.paint(edit frame, slid_origin(origin, folded, zoom))

@@ -1,6 +1,7 @@
 // The state of the game, and what the player can do to it. It knows nothing of keys or the screen.
 import bytes { Bytes }
 import random { Rng }
+import ./attempt { Attempt, Stage }
 import ./grid { Cell, Direction, Fold, Move }
 import ./hint { Hint, hint_for, is_right }
 import ./levels { Level, deal, fits_level, last_level, puzzle_from }
@@ -15,55 +16,31 @@ import ./tool { Kind, Tool }
 part saved_game
 
 pub type Game {
-  rng: Rng,
-  pub readonly level: Level,
-  pub readonly round: Round,
-  pub readonly tool: Tool,
-  pub readonly stage: Stage = :working,
-  pub readonly swing: Swing? = none,
-  pub readonly notice: Notice? = none,
-  // Where the tool was for each of the round's moves.
-  past_tools: List<Tool> = [],
-  // The sheets that this puzzle was started over from, which undo goes back to once the round has
-  // no moves.
-  scraps: List<Scrap> = [],
-  // The puzzles that were left, which undo goes back to once this one has no moves or scraps.
+  position: Position,
+  // The puzzles that were left, which undo goes back to once this one has nothing to take back.
   left_behind: List<Position> = [],
   // It isn't part of a position, since undo never takes back a count or a hint.
   pub readonly record: Record = Record(),
+  pub readonly swing: Swing? = none,
+  pub readonly notice: Notice? = none,
 }
-  claim @past_tools.size == @round.paper.moves.size
-  claim every left in @left_behind { left.past_tools.size == left.round.paper.moves.size }
-  claim are_scraps_of(@round.puzzle, @scraps)
-  claim every left in @left_behind { are_scraps_of(left.round.puzzle, left.scraps) }
-
   // No key ever lowers a count.
   claim every method { keeps_counts(old @record, @record) }
 
-// All that undo gives back. With the same `rng`, the next puzzle is the one that it would have
-// been.
-data Position {
+// Where the player stands with one puzzle, which is all that undo gives back. With the same `rng`,
+// the next puzzle is the one that it would have been.
+type Position {
   rng: Rng,
   level: Level,
-  round: Round,
-  tool: Tool,
-  stage: Stage,
-  past_tools: List<Tool>,
-  scraps: List<Scrap>,
+  attempt: Attempt,
+  // The attempts that were started over, which undo goes back to once this one is fresh.
+  scraps: List<Attempt> = [],
 }
+  claim are_attempts_at(@attempt.round.puzzle, @scraps)
 
-// A sheet as it was when the player started over.
-data Scrap { round: Round, tool: Tool, stage: Stage, past_tools: List<Tool> }
-
-spec fn are_scraps_of(puzzle: Puzzle, scraps: [Scrap]) -> Bool {
-  every scrap in scraps {
-    scrap.round.puzzle == puzzle and scrap.past_tools.size == scrap.round.paper.moves.size
-  }
+spec fn are_attempts_at(puzzle: Puzzle, attempts: [Attempt]) -> Bool {
+  every attempt in attempts { attempt.round.puzzle == puzzle }
 }
-
-// Opening doesn't change the round, so the paper can be folded up again. While it's under way,
-// the paper has the shape that it had after this many moves.
-pub type Stage = working | opening(moves: Size) | open
 
 pub type Action =
   | nudge(Direction)
@@ -82,35 +59,43 @@ pub type Change = easier | harder
 // What the game has to say about the last action.
 pub type Notice = refused(Refusal) | already_punched | already_fresh | nothing_to_undo | hint(Hint)
 
-pub fn Game.new(level: Level, seed: u64) -> Game { Game.dealt(level, random.new(seed)) }
-
-fn Game.dealt(level: Level, take rng: Rng, previous: Puzzle? = none) -> Game {
-  fresh = Round.new(deal(level, edit rng, previous))
-  Game { rng, level, round: fresh, tool: first_tool(fresh.paper) }
+pub fn Game.new(level: Level, seed: u64) -> Game {
+  Game { position: Position.dealt(level, random.new(seed)) }
 }
 
-fn first_tool(flat: Paper) -> Tool { Tool.centered(:crease(:x), flat) }
+fn Position.dealt(level: Level, take rng: Rng, previous: Puzzle? = none) -> Position {
+  attempt = Attempt.new(deal(level, edit rng, previous))
+  Position { rng, level, attempt }
+}
+
+pub fn Game.level(self) -> Level { @position.level }
+
+pub fn Game.round(self) -> read Round { @position.attempt.round }
+
+pub fn Game.tool(self) -> Tool { @position.attempt.tool }
+
+pub fn Game.stage(self) -> Stage { @position.attempt.stage }
 
 // Returns the paper, folded as far as it is on the screen.
 pub fn Game.shape(self) -> Paper {
-  match @stage {
-    :working => @round.paper
-    :opening(moves) => @round.paper.rewound(moves)
-    :open => @round.paper.rewound(0)
+  match @stage() {
+    :working => @round().paper
+    :opening(moves) => @round().paper.rewound(moves)
+    :open => @round().paper.rewound(0)
   }
 }
 
 pub fn Game.is_solved(self) -> Bool {
   claim result
-    == (@stage is :open and @swing is none and has_target(@round.puzzle, @round.paper.moves))
+    == (@stage() is :open and @swing is none and has_target(@round().puzzle, @round().paper.moves))
 
-  @shows_marks() and @round.is_won()
+  @shows_marks() and @round().is_won()
 }
 
 // The marks wait for the last flap to land.
-pub fn Game.shows_marks(self) -> Bool { @stage is :open and @swing is none }
+pub fn Game.shows_marks(self) -> Bool { @stage() is :open and @swing is none }
 
-pub fn Game.puzzle_id(self) -> PuzzleId { PuzzleId(@level, @round.puzzle) }
+pub fn Game.puzzle_id(self) -> PuzzleId { PuzzleId(@level(), @round().puzzle) }
 
 // Returns how this puzzle is counted in the record, if it is.
 pub fn Game.credit(self) -> Credit? {
@@ -133,61 +118,61 @@ pub fn Game.advance_swing(edit self) {
 pub fn Game.act(edit self, action: Action) {
   // A key makes the move that the tool shows, just when the rules allow it, and no other.
   claim if action is not :start_over | :undo | :next_puzzle | :change_level(_) {
-    @level == old @level
-      and @round.puzzle == old @round.puzzle
-      and @round.paper.moves
+    @level() == old @level()
+      and @round().puzzle == old @round().puzzle
+      and @round().paper.moves
         == if move_made(old self, action) is some(move) {
-          old @round.paper.moves + [move]
+          old @round().paper.moves + [move]
         } else {
-          old @round.paper.moves
+          old @round().paper.moves
         }
   }
 
   // Undo takes back one move, once the paper is folded up.
   claim if action is :undo
-      and old @stage is :working
-      and (old @round.paper.moves).last() is some(last) {
-    @stage is :working
-      and @round.puzzle == old @round.puzzle
-      and @round.paper.moves + [last] == old @round.paper.moves
+      and old @stage() is :working
+      and (old @round().paper.moves).last() is some(last) {
+    @stage() is :working
+      and @round().puzzle == old @round().puzzle
+      and @round().paper.moves + [last] == old @round().paper.moves
   }
 
   // A new puzzle starts flat, and its target isn't the one that the player has just left.
-  claim if action is :next_puzzle or (action is :change_level(_) and @level != old @level) {
-    @stage is :working
-      and @round.paper.moves.is_empty()
-      and not looks_like(@round.puzzle, old @round.puzzle)
+  claim if action is :next_puzzle or (action is :change_level(_) and @level() != old @level()) {
+    @stage() is :working
+      and @round().paper.moves.is_empty()
+      and not looks_like(@round().puzzle, old @round().puzzle)
   }
 
   // Starting over gives the same puzzle on a flat sheet, with all of its folds and punches, and
   // leaves the record alone.
   claim if action is :start_over {
-    @level == old @level
-      and @round.puzzle == old @round.puzzle
-      and @stage is :working
+    @level() == old @level()
+      and @round().puzzle == old @round().puzzle
+      and @stage() is :working
       and @swing is none
-      and @round.paper.moves.is_empty()
-      and @round.folds_left() == @round.puzzle.fold_limit()
-      and @round.punches_left() == @round.puzzle.punch_limit()
+      and @round().paper.moves.is_empty()
+      and @round().folds_left() == @round().puzzle.fold_limit()
+      and @round().punches_left() == @round().puzzle.punch_limit()
       and identical(@record, old @record)
   }
 
   // It leaves alone all that the next deal depends on.
-  claim if action is :start_over { identical(@rng, old @rng) }
+  claim if action is :start_over { identical(@position.rng, old @position.rng) }
 
   // On a fresh sheet, it only says so.
   claim if action is :start_over
-      and old @stage is :working
-      and (old @round.paper.moves).is_empty() {
+      and old @stage() is :working
+      and (old @round().paper.moves).is_empty() {
     identical(self, Game { ..old self, swing: none, notice: :already_fresh })
   }
 
   // A hint is true, and if it names a move, that move's key then makes it.
   claim if action is :hint
-      and not (old @stage is :open and has_target(@round.puzzle, @round.paper.moves)) {
-    @stage is :working
+      and not (old @stage() is :open and has_target(@round().puzzle, @round().paper.moves)) {
+    @stage() is :working
       and @notice is some(:hint(advice))
-      and is_right(advice, @round)
+      and is_right(advice, @round())
       and if advice is :make(move) { move_made(self, action_for(move)) == move }
   }
 
@@ -202,9 +187,9 @@ pub fn Game.act(edit self, action: Action) {
 
   claim every id, now in @record.standings {
     if now is :solved(_) and (old @record.standings).get(id) != now {
-      id.is_for(@level, @round.puzzle)
-        and @stage is :open
-        and has_target(@round.puzzle, @round.paper.moves)
+      id.is_for(@level(), @round().puzzle)
+        and @stage() is :open
+        and has_target(@round().puzzle, @round().paper.moves)
     }
   }
 
@@ -215,12 +200,12 @@ pub fn Game.act(edit self, action: Action) {
     :start_over => @start_over()
     :undo => @undo()
     :hint => if not @is_solved() { @give_hint() }
-    :next_puzzle => @deal_at(if @is_solved() { min(@level + 1, last_level) } else { @level })
-    :change_level(:easier) => if @level > 1 { @deal_at(@level - 1) }
-    :change_level(:harder) => if @level < last_level { @deal_at(@level + 1) }
-    _ if @stage is not :working => {}
-    :nudge(toward) => @tool = @tool.nudged(toward, @round.paper)
-    :swap_tool => @pick_up(if @tool.kind is :punch { :crease(:x) } else { :punch })
+    :next_puzzle => @deal_at(if @is_solved() { min(@level() + 1, last_level) } else { @level() })
+    :change_level(:easier) => if @level() > 1 { @deal_at(@level() - 1) }
+    :change_level(:harder) => if @level() < last_level { @deal_at(@level() + 1) }
+    _ if @stage() is not :working => {}
+    :nudge(toward) => @hold(@tool().nudged(toward, @round().paper))
+    :swap_tool => @pick_up(if @tool().kind is :punch { :crease(:x) } else { :punch })
     :fold(toward) => @fold(toward)
     :punch => @punch()
   }
@@ -234,7 +219,7 @@ spec fn is_recorded(before: Record, game: Game, was_hinted: Bool) -> Bool {
     was = before.standings.get(id)
     now = game.record.standings.get(id)
     match was {
-      _ if not id.is_for(game.level, game.round.puzzle) => now == was
+      _ if not id.is_for(game.level(), game.round().puzzle) => now == was
       none if was_hinted => now is some(:hinted)
       none if shows_win(game) => now is some(:solved(:unaided))
       some(:hinted) if shows_win(game) => now is some(:solved(:with_hints))
@@ -244,86 +229,71 @@ spec fn is_recorded(before: Record, game: Game, was_hinted: Bool) -> Bool {
 }
 
 spec fn shows_win(game: Game) -> Bool {
-  game.stage is :open
+  game.stage() is :open
     and game.swing is none
-    and has_target(game.round.puzzle, game.round.paper.moves)
+    and has_target(game.round().puzzle, game.round().paper.moves)
 }
 
 spec fn move_made(game: Game, action: Action) -> Move? {
-  Tool { kind, at } = game.tool
+  Tool { kind, at } = game.tool()
   move: Move = match action {
-    _ if game.stage is not :working => return none
+    _ if game.stage() is not :working => return none
     :fold(toward) if kind == :crease(toward.axis) =>
       :fold(Fold { toward, line: at.along(toward.axis) })
-    :punch if kind is :punch and makes_hole(game.round.paper.sheet, game.round.paper.moves, at) =>
-      :punch(at)
+    :punch
+      if kind is :punch and makes_hole(game.round().paper.sheet, game.round().paper.moves, at) =>
+        :punch(at)
     else => return none
   }
 
-  if is_allowed(game.round, move) { move } else { none }
+  if is_allowed(game.round(), move) { move } else { none }
 }
 
 spec fn action_for(move: Move) -> Action {
   if move is :fold(fold) { :fold(fold.toward) } else { :punch }
 }
 
-fn Game.position(self) -> Position {
-  Position {
-    rng: @rng,
-    level: @level,
-    round: @round,
-    tool: @tool,
-    stage: @stage,
-    past_tools: @past_tools,
-    scraps: @scraps,
-  }
-}
-
 fn Game.deal_at(edit self, level: Level) {
-  left_behind = @left_behind + [@position()]
-  self = Game { ..Game.dealt(level, @rng, @round.puzzle), left_behind, record: @record }
+  dealt = Position.dealt(level, @position.rng, @round().puzzle)
+  @left_behind.push(replace(edit @position, dealt))
 }
 
 fn Game.start_over(edit self) {
-  if is_fresh(@round, @stage) {
+  if @position.attempt.is_fresh() {
     @notice = :already_fresh
     return
   }
 
-  @scraps.push(Scrap { round: @round, tool: @tool, stage: @stage, past_tools: @past_tools })
-  @round.start_over()
-  @tool = first_tool(@round.paper)
-  @stage = :working
-  @past_tools = []
+  fresh = Attempt.new(@round().puzzle)
+  @position.scraps.push(replace(edit @position.attempt, fresh))
 }
 
-fn is_fresh(round: Round, stage: Stage) -> Bool {
-  stage is :working and round.paper.moves.is_empty()
-}
+fn Game.hold(edit self, tool: Tool) { @position.attempt.tool = tool }
 
 fn Game.pick_up(edit self, kind: Kind) {
-  if kind is :crease(_) and @round.folds_left() == 0 {
+  if kind is :crease(_) and @round().folds_left() == 0 {
     @notice = :refused(:no_folds_left)
   } else {
-    @tool = @tool.changed_to(kind, @round.paper)
+    @hold(@tool().changed_to(kind, @round().paper))
   }
 }
 
 // Here and in `punch`, a key for a tool that isn't in hand only picks it up, so that no move is
 // made where the player can't see it coming.
 fn Game.fold(edit self, toward: Direction) {
-  if @tool.kind != :crease(toward.axis) { return @pick_up(:crease(toward.axis)) }
-  if not @play(:fold(Fold { toward, line: @tool.at.along(toward.axis) })) { return }
-  @swing = Swing.of_last_fold(@round.paper, is_opening: false)
-  @tool = Tool.centered(if @round.folds_left() == 0 { :punch } else { @tool.kind }, @round.paper)
+  if @tool().kind != :crease(toward.axis) { return @pick_up(:crease(toward.axis)) }
+  if not @play(:fold(Fold { toward, line: @tool().at.along(toward.axis) })) { return }
+  @swing = Swing.of_last_fold(@round().paper, is_opening: false)
+  kind = if @round().folds_left() == 0 { Kind.punch } else { @tool().kind }
+  @hold(Tool.centered(kind, @round().paper))
 }
 
 fn Game.punch(edit self) {
-  if @tool.kind is not :punch { return @pick_up(:punch) }
-  if is_punched_through(@round.paper, @tool.at) {
+  if @tool().kind is not :punch { return @pick_up(:punch) }
+  if is_punched_through(@round().paper, @tool().at) {
     @notice = :already_punched
   } else {
-    _ = @play(:punch(@tool.at))
+    _ = @play(:punch(@tool().at))
   }
 }
 
@@ -333,18 +303,17 @@ fn is_punched_through(folded: Paper, at: Cell) -> Bool {
 
 // Returns false if the move was refused.
 fn Game.play(edit self, move: Move) -> Bool {
-  @round.play(move) catch refusal {
+  @position.attempt.play(move) catch refusal {
     @notice = :refused(refusal)
     return false
   }
 
-  @past_tools.push(@tool)
   true
 }
 
 fn Game.open_one_fold(edit self) {
   @swing = Swing.of_last_fold(@shape(), is_opening: true)
-  @stage = if @swing is some(flap) and flap.unfolded.fold_count() > 0 {
+  @position.attempt.stage = if @swing is some(flap) and flap.unfolded.fold_count() > 0 {
     :opening(flap.unfolded.moves.size)
   } else {
     :open
@@ -352,53 +321,34 @@ fn Game.open_one_fold(edit self) {
 }
 
 fn Game.undo(edit self) {
-  if @stage is not :working {
-    @stage = :working
-    return
+  if @stage() is not :working {
+    @position.attempt.stage = :working
+  } else if not @position.attempt.is_fresh() {
+    @undo_move()
+  } else if @position.scraps.pop() is some(scrap) {
+    @position.attempt = scrap
+  } else if @left_behind.pop() is some(left) {
+    @position = left
+  } else {
+    @notice = :nothing_to_undo
+  }
+}
+
+fn Game.undo_move(edit self) {
+  if @round().paper.moves.last() is some(:fold(_)) {
+    @swing = Swing.of_last_fold(@round().paper, is_opening: true)
   }
 
-  if @round.paper.moves.is_empty() and @scraps.pop() is some(scrap) {
-    @round = scrap.round
-    @tool = scrap.tool
-    @stage = scrap.stage
-    @past_tools = scrap.past_tools
-    return
-  }
-
-  if @round.paper.moves.is_empty() and @left_behind.pop() is some(left) {
-    Position { rng, level, round, tool, stage, past_tools, scraps } = left
-    self = Game {
-      rng,
-      level,
-      round,
-      tool,
-      stage,
-      past_tools,
-      scraps,
-      left_behind: @left_behind,
-      record: @record,
-    }
-
-    return
-  }
-
-  if @round.paper.moves.last() is some(:fold(_)) {
-    @swing = Swing.of_last_fold(@round.paper, is_opening: true)
-  }
-
-  match @round.undo() {
-    some(_) => @tool = @past_tools.pop() else panic("each move has its tool")
-    none => @notice = :nothing_to_undo
-  }
+  @position.attempt.undo_move()
 }
 
 // A hint puts the tool in place, and leaves the move to the player.
 fn Game.give_hint(edit self) {
-  advice = hint_for(@round)
-  @stage = :working
+  advice = hint_for(@round())
+  @position.attempt.stage = :working
   @notice = :hint(advice)
   @record.note_hint(@puzzle_id())
-  if advice is :make(move) { @tool = Tool.for_move(move, @round.paper) }
+  if advice is :make(move) { @hold(Tool.for_move(move, @round().paper)) }
 }
 
 // A theorem, which the game doesn't call. After any fold, punch, opening, start over or change of
@@ -412,25 +362,23 @@ pub fn undo_restores(before: Game, action: Action, adjustments: [Action]) -> Pro
   var game = copy before
   game.act(action)
   is_step = match action {
-    :fold(_) | :punch => game.round != before.round
-    :open => before.stage is :working
-    :start_over => before.stage is not :working or not before.round.paper.moves.is_empty()
+    :fold(_) | :punch => game.round() != before.round()
+    :open => before.stage() is :working
+    :start_over => before.stage() is not :working or not before.round().paper.moves.is_empty()
     :next_puzzle => true
-    :change_level(_) => game.level != before.level
+    :change_level(_) => game.level() != before.level()
     :nudge(_) | :swap_tool | :hint | :undo => false
   }
 
   spec stepped = game
   for adjustment in adjustments {
-    invariant identical(game, Game {
-      ..stepped,
-      tool: game.tool,
-      swing: game.swing,
-      notice: game.notice,
-      record: game.record,
+    invariant identical(game.left_behind, stepped.left_behind)
+    invariant identical(game.position, Position {
+      ..stepped.position,
+      attempt: stepped.position.attempt.with_tool(game.tool()),
     })
 
-    invariant game.stage is :working or game.tool == stepped.tool
+    invariant game.stage() is :working or game.tool() == stepped.tool()
 
     game.act(adjustment)
   }
@@ -453,14 +401,14 @@ pub fn start_over_keeps_deals(before: Game, leave: Action) -> ProofOnly<Bool> {
   fickle.act(:start_over)
   fickle.act(leave)
   spec was_solved =
-    before.stage is :open and has_target(before.round.puzzle, before.round.paper.moves)
+    before.stage() is :open and has_target(before.round().puzzle, before.round().paper.moves)
   proof_only(
     if leave is :next_puzzle and was_solved {
-      fickle.level == before.level
+      fickle.level() == before.level()
     } else {
-      fickle.level == steady.level
-        and fickle.round.puzzle == steady.round.puzzle
-        and identical(fickle.rng, steady.rng)
+      fickle.level() == steady.level()
+        and fickle.round().puzzle == steady.round().puzzle
+        and identical(fickle.position.rng, steady.position.rng)
     }
   )
 }

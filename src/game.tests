@@ -8,27 +8,27 @@ fn game_after(level: Level, actions: [Action]) -> Game {
 }
 
 test "the crease starts in the middle, stops short of the edge, and turns" {
-  expect game_after(1, []).tool == Tool { kind: :crease(:x), at: Cell { x: 3, y: 2 } }
-  expect game_after(1, [Action.nudge(:left); 9]).tool.at.x == 1
-  expect game_after(1, [Action.nudge(:right); 9]).tool.at.x == 5
-  expect game_after(1, [:nudge(:up), :nudge(:up), :fold(:down)]).round.paper.moves
+  expect game_after(1, []).tool() == Tool { kind: :crease(:x), at: Cell { x: 3, y: 2 } }
+  expect game_after(1, [Action.nudge(:left); 9]).tool().at.x == 1
+  expect game_after(1, [Action.nudge(:right); 9]).tool().at.x == 5
+  expect game_after(1, [:nudge(:up), :nudge(:up), :fold(:down)]).round().paper.moves
     == [fold(:down, 1)]
 }
 
 test "a key for a tool that isn't in hand only picks it up" {
   game = game_after(1, [each(Action.punch, Action.fold(:up), Action.swap_tool)])
-  expect game.round.paper.moves.is_empty() and game.tool.kind != :crease(:x)
+  expect game.round().paper.moves.is_empty() and game.tool().kind != :crease(:x)
 }
 
 test "the last fold puts the punch in hand, and it can reach an overhang" {
   left = Action.nudge(:left)
   game = game_after(1, [left, left, :fold(:left), left, left, left, :punch])
-  expect game.round.paper.moves == [fold(:left, 1), punch(-4, 2)]
+  expect game.round().paper.moves == [fold(:left, 1), punch(-4, 2)]
 }
 
 test "paper that's one cell wide is creased the other way" {
   game = game_after(10, [:fold(:up), :fold(:up), :fold(:up), :fold(:up), :nudge(:down)])
-  expect game.round.folds_left() == 1 and game.tool.kind == :crease(:x)
+  expect game.round().folds_left() == 1 and game.tool().kind == :crease(:x)
 }
 
 test "the game says why nothing happened" {
@@ -36,7 +36,7 @@ test "the game says why nothing happened" {
   expect game_after(1, [:undo]).notice == :nothing_to_undo
 
   twice = game_after(1, [:swap_tool, :punch, :punch])
-  expect twice.notice == :already_punched and twice.round.punches_left() == 1
+  expect twice.notice == :already_punched and twice.round().punches_left() == 1
 
   thrice = game_after(1, [:swap_tool, :punch, :nudge(:up), :punch, :nudge(:up), :punch])
   expect thrice.notice == :refused(:no_punches_left)
@@ -51,16 +51,16 @@ test "the tool never misses the paper, and undo takes back any move" (
     before = copy game
     game.act(action)
     expect game.notice != :refused(:misses_paper)
-    expect not game.round.paper.stack_at(game.tool.at).is_empty()
+    expect not game.round().paper.stack_at(game.tool().at).is_empty()
 
-    if action is :fold(_) | :punch and game.round != before.round {
+    if action is :fold(_) | :punch and game.round() != before.round() {
       var undone = copy game
       undone.act(:undo)
-      expect undone.round == before.round
+      expect undone.round() == before.round()
 
       // The tool is back where the move was made.
       undone.act(action)
-      expect undone.round == game.round
+      expect undone.round() == game.round()
     }
   }
 }
@@ -69,31 +69,33 @@ test "opening undoes one fold at a time, last first, and undo folds it all up ag
   var game = game_after(6, [:fold(:left), :punch, :punch, :fold(:up), :fold(:up), :fold(:up)])
   before = copy game
   for folds in [2, 1, 0] {
-    expect game.stage is not :open
+    expect game.stage() is not :open
     game.act(:open)
     expect game.shape().fold_count() == folds
   }
 
-  expect game.stage is :open
+  expect game.stage() is :open
   game.act(:undo)
-  expect game.stage is :working and game.round == before.round and game.tool == before.tool
+  expect game.stage() is :working
+    and game.round() == before.round()
+    and game.tool() == before.tool()
 }
 
 test "opened paper can't be folded or punched" {
   game = game_after(2, [:open, each(Action.fold(:left), Action.punch), :punch])
-  expect game.round.paper.moves.is_empty()
+  expect game.round().paper.moves.is_empty()
 }
 
 test "a new puzzle is at the same level unless the last was solved" {
   game = game_after(4, [:fold(:left), :open, :next_puzzle])
-  expect game.level == 4 and game.stage is :working and game.round.paper.moves.is_empty()
-  expect game.round.puzzle != game_after(4, []).round.puzzle
+  expect game.level() == 4 and game.stage() is :working and game.round().paper.moves.is_empty()
+  expect game.round().puzzle != game_after(4, []).round().puzzle
 }
 
 test "the level can be changed, from the first to the last" {
-  expect game_after(4, [:change_level(:easier)]).level == 3
-  expect game_after(1, [:change_level(:easier)]).level == 1
-  expect game_after(1, [Action.change_level(:harder); 20]).level == last_level
+  expect game_after(4, [:change_level(:easier)]).level() == 3
+  expect game_after(1, [:change_level(:easier)]).level() == 1
+  expect game_after(1, [Action.change_level(:harder); 20]).level() == last_level
 }
 
 // The actions that stay within one puzzle.
@@ -110,7 +112,7 @@ test "hints lead to a win from any position" (level: Level, seed: u32, fumbles: 
   }
 
   // At most one hint says to undo, and the rest each give a move.
-  dealt = copy game.round.puzzle
+  dealt = copy game.round().puzzle
   for step in 0..=dealt.fold_limit() + dealt.punch_limit() {
     game.act(:hint)
     some(:hint(advice)) = copy game.notice else panic("there's no hint")
@@ -125,28 +127,28 @@ test "hints lead to a win from any position" (level: Level, seed: u32, fumbles: 
     }
   }
 
-  expect game.round.is_won()
+  expect game.round().is_won()
 }
 
 test "undo goes back to a puzzle that was left, even after moves on the new one" {
   begun = game_after(4, [:fold(:left)])
   back = game_after(4, [:fold(:left), :next_puzzle, :change_level(:harder), :undo, :undo])
-  expect back.level == 4 and back.round == begun.round
+  expect back.level() == 4 and back.round() == begun.round()
 
   moved_on = game_after(4, [:fold(:left), :change_level(:harder), :fold(:left), :undo, :undo])
-  expect moved_on.level == 4 and moved_on.round == begun.round
+  expect moved_on.level() == 4 and moved_on.round() == begun.round()
 }
 
 test "undo puts the crease back in the row that it was in" {
   raised = [Action.swap_tool, :nudge(:up), :swap_tool]
-  expect game_after(1, raised + [:fold(:left), :undo]).tool == game_after(1, raised).tool
+  expect game_after(1, raised + [:fold(:left), :undo]).tool() == game_after(1, raised).tool()
 }
 
 // Leaves out the flap in the air and the message.
 fn expect_same_position(game: Game, other: Game) {
-  expect game.level == other.level and game.round == other.round
-  expect game.tool == other.tool and game.stage == other.stage
-  expect game.rng.stand_in() == other.rng.stand_in()
+  expect game.level() == other.level() and game.round() == other.round()
+  expect game.tool() == other.tool() and game.stage() == other.stage()
+  expect game.position.rng.stand_in() == other.position.rng.stand_in()
 }
 
 // Keeps a copy of the whole game from before each move, opening, start over and change of puzzle.
@@ -157,13 +159,15 @@ fn expect_undo_like_copies(level: Level, actions: [Action]) {
     game.act(action)
     if action is :undo {
       expect_same_position(game, copies.pop() else before)
-    } else if action is :next_puzzle or game.level != before.level or game.round != before.round {
+    } else if action is :next_puzzle
+        or game.level() != before.level()
+        or game.round() != before.round() {
       copies.push(before)
-    } else if action is :start_over and before.stage is not :working {
+    } else if action is :start_over and before.stage() is not :working {
       copies.push(before)
-    } else if before.stage is :working and game.stage is not :working {
+    } else if before.stage() is :working and game.stage() is not :working {
       copies.push(before)
-    } else if before.stage is not :working and game.stage is :working {
+    } else if before.stage() is not :working and game.stage() is :working {
       expect action is :hint and copies.pop() is not none
     }
   }
@@ -198,16 +202,16 @@ test "a sheet can be left and come back to while it's folded, half open or open"
 // With this seed, the dealer's next try has the same holes as the first puzzle.
 test "n deals a target other than the one on the screen" {
   var game = Game.new(2, 23)
-  before = pattern(game.round.puzzle.solution)
+  before = pattern(game.round().puzzle.solution)
   game.act(:next_puzzle)
-  expect pattern(game.round.puzzle.solution) != before
+  expect pattern(game.round().puzzle.solution) != before
 }
 
 // Undoes to a flat sheet, and makes the dealer's own moves, with no hint.
 fn make_holes(edit game: Game) {
-  while game.stage is not :working or not game.round.paper.moves.is_empty() { game.act(:undo) }
-  for move in copy game.round.puzzle.solution.moves {
-    game.tool = Tool.for_move(move, game.round.paper)
+  while game.stage() is not :working or not game.round().paper.moves.is_empty() { game.act(:undo) }
+  for move in copy game.round().puzzle.solution.moves {
+    game.hold(Tool.for_move(move, game.round().paper))
     game.act(if move is :fold(crease) { :fold(crease.toward) } else { :punch })
   }
 }
@@ -277,11 +281,11 @@ test "starting over gives the game as it was dealt, unless the sheet is fresh" (
     if action is :undo { continue }
     before = copy game
     game.act(action)
-    if game.round.puzzle != before.round.puzzle { dealt = game }
+    if game.round().puzzle != before.round().puzzle { dealt = game }
 
     var again = copy game
     again.act(:start_over)
-    is_untouched = game.round == dealt.round and game.stage is :working
+    is_untouched = game.round() == dealt.round() and game.stage() is :working
     expect_same_position(again, if is_untouched { game } else { dealt })
     expect again.notice == if is_untouched { Notice.already_fresh } else { none }
     expect again.swing is none and again.record == game.record
@@ -311,10 +315,10 @@ test "the record agrees with a diary of hints and wins" (seed: u8, steps: List<S
   var game = Game.new(1, seed), diary = List<(Level, Text, Bool)>()
   for step in steps.first_items(60) {
     take_step(edit game, step)
-    target = pattern(game.round.puzzle.solution)
-    if game.notice is some(:hint(_)) { diary.push((game.level, target, false)) }
-    if game.shows_marks() and pattern(game.round.paper) == target {
-      diary.push((game.level, target, true))
+    target = pattern(game.round().puzzle.solution)
+    if game.notice is some(:hint(_)) { diary.push((game.level(), target, false)) }
+    if game.shows_marks() and pattern(game.round().paper) == target {
+      diary.push((game.level(), target, true))
     }
 
     for level in 1..=last_level {
@@ -344,7 +348,7 @@ test "restarting after every step gives the game that never stopped" (
     take_step(edit stopped, step)
     stopped = restarted(stopped)
     expect_same_position(stopped, steady)
-    expect stopped.record == steady.record and stopped.past_tools == steady.past_tools
+    expect stopped.record == steady.record and stopped.position.attempt == steady.position.attempt
     expect stopped.notice == if steady.notice is some(:hint(_)) { steady.notice } else { none }
   }
 
@@ -371,7 +375,7 @@ test "a save keeps the last 50 puzzles that were left, and a run keeps them all"
 
   steady.act(:undo)
   stopped.act(:undo)
-  expect stopped.notice == :nothing_to_undo and steady.round.paper.fold_count() == 1
+  expect stopped.notice == :nothing_to_undo and steady.round().paper.fold_count() == 1
 }
 
 test "a save keeps every start over, and they don't count toward the 50 puzzles" {
@@ -398,17 +402,17 @@ test "a new level keeps the record, and undo goes back to the saved puzzle" {
   solve(edit before)
   level = each(4, 9)
   var game = restarted(before, level)
-  expect game.level == level and game.round.paper.moves.is_empty() and counts(game, 4) == (1, 0)
-  expect pattern(game.round.puzzle.solution) != pattern(before.round.puzzle.solution)
+  expect game.level() == level and game.round().paper.moves.is_empty() and counts(game, 4) == (1, 0)
+  expect pattern(game.round().puzzle.solution) != pattern(before.round().puzzle.solution)
   game.act(:undo)
   expect_same_position(game, before)
 }
 
 test "a save that the rules wouldn't allow is refused, even if undo would reach the fault" {
   fair = game_after(2, [:fold(:left), :punch, :punch])
-  expect fair.round.paper.moves == [fold(:left, 3), punch(1, 3)]
-  punch_tool = copy fair.tool
-  var bad = fair.position().saved()
+  expect fair.round().paper.moves == [fold(:left, 3), punch(1, 3)]
+  punch_tool = copy fair.tool()
+  var bad = fair.position.saved()
   match each(0..=14) {
     0 => bad.level = 3
     1 => bad.solution.push(punch(0, 0))
@@ -443,7 +447,7 @@ test "a save that the rules wouldn't allow is refused, even if undo would reach 
 test "a save is refused if a sheet that was started over breaks the rules" {
   fair = game_after(1, [:fold(:left), :punch, :start_over])
   expect Game.resumed(fair.saved()) is not none
-  var bad = fair.position().saved()
+  var bad = fair.position.saved()
   edit scrap = bad.scraps[0]
   match each(0..=5) {
     0 => scrap.tool.at.x = Int.max_value()
@@ -457,7 +461,7 @@ test "a save is refused if a sheet that was started over breaks the rules" {
       scrap.moves.push(fold(:left, 1))
       scrap.past_tools.push(Tool { kind: :crease(:x), at: Cell { x: 1, y: 0 } })
     }
-    else => scrap = SavedScrap { moves: [], past_tools: [], tool: fair.tool, stage: :working }
+    else => scrap = SavedAttempt { moves: [], past_tools: [], tool: fair.tool(), stage: :working }
   }
 
   expect Game.resumed(SavedGame { ..fair.saved(), current: bad }) is none
@@ -486,9 +490,9 @@ test "whatever a save's bytes hold, a game that starts from it can be played and
     saved = bytes.try_decode<SavedGame>(changed) else continue
     var game = Game.resumed(saved) else continue
     while game.notice != :nothing_to_undo {
-      expect game.round.puzzle.fold_limit() == levels.plan_for(game.level).folds
-      expect game.round.puzzle.punch_limit() == levels.plan_for(game.level).punches
-      expect not game.round.paper.stack_at(game.tool.at).is_empty()
+      expect game.round().puzzle.fold_limit() == levels.plan_for(game.level()).folds
+      expect game.round().puzzle.punch_limit() == levels.plan_for(game.level()).punches
+      expect not game.round().paper.stack_at(game.tool().at).is_empty()
       game.act(:undo)
     }
 

@@ -44,7 +44,7 @@ pub fn Player.wait(edit self, time: Duration) -> Frame {
 // Makes the move from the keyboard, and returns the keys that it took.
 pub fn Player.make(edit self, move: Move) -> Text {
   var typed = ""
-  if (move is :punch(_)) != (@state.tool.kind is :punch) { @press_noting("\t", edit typed) }
+  if (move is :punch(_)) != (@state.tool().kind is :punch) { @press_noting("\t", edit typed) }
   match move {
     :fold(fold) => {
       @press_noting(arrow(fold.toward), edit typed)
@@ -64,7 +64,7 @@ pub fn Player.make(edit self, move: Move) -> Text {
 // Steers the tool along one axis, with no more presses than the widest sheet needs.
 fn Player.steer(edit self, axis: Axis, to: Int, edit typed: Text) {
   for _ in 0..9 {
-    at = @state.tool.at.along(axis)
+    at = @state.tool().at.along(axis)
     if at != to {
       @press_noting(arrow(if at < to { axis.forward } else { axis.backward }), edit typed)
     }

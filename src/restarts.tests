@@ -21,7 +21,7 @@ fn winning_keys() -> Text {
   var player = Player(1)
   player.state = Game.resumed(saved) else panic("the save is refused")
   var keys = ""
-  for move in copy player.state.round.puzzle.solution.moves { keys.add(player.make(move)) }
+  for move in copy player.state.round().puzzle.solution.moves { keys.add(player.make(move)) }
   keys
 }
 

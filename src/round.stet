@@ -96,8 +96,6 @@ pub fn Round.undo(edit self) -> Move? {
   move
 }
 
-pub fn Round.start_over(edit self) { @paper = Paper.new(@puzzle.sheet()) }
-
 pub fn Round.mark(self, cell: Cell) -> Mark {
   spec is_hole = is_pierced(@paper.moves, cell)
   spec is_wanted = is_pierced(@puzzle.solution.moves, cell)

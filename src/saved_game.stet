@@ -14,6 +14,8 @@ pub type SavedGame {
 
 pub SavedGame is Bytes { is_saved = true }
 
+// The save's format has the current attempt's fields here, in place of a SavedAttempt. Only
+// `Position.saved` and `SavedPosition.attempt` need to know that.
 data SavedPosition {
   rng: Rng,
   level: Level,
@@ -22,14 +24,19 @@ data SavedPosition {
   past_tools: List<Tool>,
   tool: Tool,
   stage: Stage,
-  scraps: List<SavedScrap> = [],
+  scraps: List<SavedAttempt> = [],
 }
 
-data SavedScrap { moves: List<Move>, past_tools: List<Tool>, tool: Tool, stage: Stage }
+// An Attempt, with its moves in place of its round.
+data SavedAttempt { moves: List<Move>, past_tools: List<Tool>, tool: Tool, stage: Stage }
+
+fn SavedPosition.attempt(self) -> SavedAttempt {
+  SavedAttempt { moves: @moves, past_tools: @past_tools, tool: @tool, stage: @stage }
+}
 
 pub fn Game.saved(self) -> SavedGame {
   SavedGame {
-    current: @position().saved(),
+    current: @position.saved(),
     left_behind: @left_behind.last_items(puzzles_kept).map(left => left.saved()),
     standings: @record.standings,
     shows_hint: @notice is some(:hint(_)),
@@ -37,20 +44,22 @@ pub fn Game.saved(self) -> SavedGame {
 }
 
 fn Position.saved(self) -> SavedPosition {
+  SavedAttempt { moves, past_tools, tool, stage } = SavedAttempt(@attempt)
   SavedPosition {
     rng: @rng,
     level: @level,
-    solution: @round.puzzle.solution.moves,
-    moves: @round.paper.moves,
-    past_tools: @past_tools,
-    tool: @tool,
-    stage: @stage,
-    scraps: @scraps.map(scrap => scrap.saved()),
+    solution: @attempt.round.puzzle.solution.moves,
+    moves,
+    past_tools,
+    tool,
+    stage,
+    scraps: @scraps.map(scrap => SavedAttempt(scrap)),
   }
 }
 
-fn Scrap.saved(self) -> SavedScrap {
-  SavedScrap { moves: @round.paper.moves, past_tools: @past_tools, tool: @tool, stage: @stage }
+fn SavedAttempt.new(attempt: Attempt) -> SavedAttempt {
+  Attempt { round, tool, stage, past_tools } = attempt
+  SavedAttempt { moves: round.paper.moves, past_tools, tool, stage }
 }
 
 // Carries on with the saved game, or leaves its puzzle for a new one at `new_level`. Returns none
@@ -63,7 +72,7 @@ pub fn Game.resumed(saved: SavedGame, new_level: Level? = none) -> Game? {
       and (every i in 0..count { stands_for(saved.left_behind[i], game.left_behind[i]) })
       and stands_for(
         saved.current,
-        if new_level is none { game.position() } else { game.left_behind[count] },
+        if new_level is none { game.position } else { game.left_behind[count] },
       )
   }
 
@@ -76,10 +85,10 @@ pub fn Game.resumed(saved: SavedGame, new_level: Level? = none) -> Game? {
   }
 
   claim if result is some(game) and game.notice is some(:hint(advice)) {
-    is_right(advice, game.round)
+    is_right(advice, game.round())
   }
 
-  Position { rng, level, round, tool, stage, past_tools, scraps } = try saved.current.restored()
+  position = try saved.current.restored()
   var left_behind = List<Position>()
   for done, left in saved.left_behind {
     invariant left_behind.size == done
@@ -89,7 +98,7 @@ pub fn Game.resumed(saved: SavedGame, new_level: Level? = none) -> Game? {
   }
 
   record = try Record.restored(saved.standings)
-  var game = Game { rng, level, round, tool, stage, past_tools, scraps, left_behind, record }
+  var game = Game { position, left_behind, record }
   if new_level is some(chosen) {
     game.deal_at(chosen)
   } else if saved.shows_hint {
@@ -103,61 +112,59 @@ pub fn Game.resumed(saved: SavedGame, new_level: Level? = none) -> Game? {
 
 // The hint is worked out afresh, so that a save can't give a false one, or one that isn't recorded.
 fn Game.repeat_hint(edit self) {
-  if @stage is not :working or not @record.standings.has(@puzzle_id()) { return }
-  advice = hint_for(@round)
-  if advice is :make(move) and not @tool.makes(move) { return }
+  if @stage() is not :working or not @record.standings.has(@puzzle_id()) { return }
+  advice = hint_for(@round())
+  if advice is :make(move) and not @tool().makes(move) { return }
   @notice = :hint(advice)
 }
 
 spec fn stands_for(saved: SavedPosition, position: Position) -> Bool {
-  identical(position.saved(), saved)
-    and fits_level(position.round.puzzle, position.level)
-    and position.past_tools.size == position.round.paper.moves.size
-    and are_scraps_of(position.round.puzzle, position.scraps)
+  identical(position.saved(), saved) and fits_level(position.attempt.round.puzzle, position.level)
 }
 
 fn SavedPosition.restored(self) -> Position? {
   claim if result is some(position) { stands_for(self, position) }
 
   puzzle = try puzzle_from(@level, @solution)
-  var scraps = List<Scrap>()
-  for done, SavedScrap { moves, past_tools, tool, stage } in @scraps {
-    invariant scraps.size == done and are_scraps_of(puzzle, scraps)
-    invariant every i in 0..done { identical(scraps[i].saved(), @scraps[i]) }
+  var scraps = List<Attempt>()
+  for done, scrap in @scraps {
+    invariant scraps.size == done and are_attempts_at(puzzle, scraps)
+    invariant every i in 0..done { identical(SavedAttempt(scraps[i]), @scraps[i]) }
 
-    round = try replayed(puzzle, moves, past_tools, tool, stage)
-    if is_fresh(round, stage) { return none }
-    scraps.push(Scrap { round, tool, stage, past_tools })
+    attempt = try scrap.replayed(puzzle)
+    if attempt.is_fresh() { return none }
+    scraps.push(attempt)
   }
 
-  Position {
-    rng: @rng,
-    level: @level,
-    round: try replayed(puzzle, @moves, @past_tools, @tool, @stage),
-    tool: @tool,
-    stage: @stage,
-    past_tools: @past_tools,
-    scraps,
-  }
+  Position { rng: @rng, level: @level, attempt: try @attempt().replayed(puzzle), scraps }
 }
 
 // Returns none unless a player could make these moves with these tools, and end with this tool and
 // stage.
-fn replayed(puzzle: Puzzle, moves: [Move], past_tools: [Tool], tool: Tool, stage: Stage) -> Round? {
-  claim if result is some(round) {
-    round.puzzle == puzzle and round.paper.moves == moves and past_tools.size == moves.size
+fn SavedAttempt.replayed(self, puzzle: Puzzle) -> Attempt? {
+  claim if result is some(attempt) {
+    attempt.round.puzzle == puzzle and identical(SavedAttempt(attempt), self)
   }
 
-  var round = Round.new(puzzle)
-  if past_tools.size != moves.size { return none }
-  for i, move in moves {
-    if not can_hold(past_tools[i], round) or not past_tools[i].makes(move) { return none }
-    if move is :punch(at) and is_punched_through(round.paper, at) { return none }
-    round.play(move) catch _ { return none }
+  var attempt = Attempt.new(puzzle)
+  if @past_tools.size != @moves.size { return none }
+  for i, move in @moves {
+    invariant attempt.round.puzzle == puzzle
+    invariant attempt.round.paper.moves == @moves[..i] and attempt.past_tools == @past_tools[..i]
+
+    attempt.tool = @past_tools[i]
+    if not can_hold(attempt.tool, attempt.round) or not attempt.tool.makes(move) { return none }
+    if move is :punch(at) and is_punched_through(attempt.round.paper, at) { return none }
+    attempt.play(move) catch _ { return none }
   }
 
-  if not can_hold(tool, round) or not can_reach(stage, round.paper) { return none }
-  round
+  if not can_hold(@tool, attempt.round) or not can_reach(@stage, attempt.round.paper) {
+    return none
+  }
+
+  attempt.tool = @tool
+  attempt.stage = @stage
+  attempt
 }
 
 fn can_hold(tool: Tool, round: Round) -> Bool {
@@ -174,9 +181,9 @@ fn can_reach(stage: Stage, folded: Paper) -> Bool {
 // with the last 50 puzzles that were left and its record. The dealer's sheets aren't saved, since
 // the level gives them.
 pub fn restart_restores(before: Game) -> ProofOnly<Bool> {
-  require before.round.paper.sheet == levels.plan_for(before.level).sheet
+  require before.round().paper.sheet == levels.plan_for(before.level()).sheet
   require before.left_behind.all(
-    left => left.round.paper.sheet == levels.plan_for(left.level).sheet
+    left => left.attempt.round.paper.sheet == levels.plan_for(left.level).sheet
   )
 
   claim result
@@ -184,7 +191,7 @@ pub fn restart_restores(before: Game) -> ProofOnly<Bool> {
   game = Game.resumed(before.saved()) else return proof_only(true)
   spec kept = before.left_behind.last_items(50)
   proof_only(
-    identical(game.position(), before.position())
+    identical(game.position, before.position)
       and game.left_behind.size == kept.size
       and (every i in 0..kept.size { identical(game.left_behind[i], kept[i]) })
       and is_recorded(before.record, game, was_hinted: false)

@@ -79,7 +79,7 @@ fn play(edit state: Game, edit page: Page) -> Bool {
 
   if state.swing is not none {
     if ui.every("swing", time_between_frames) { state.advance_swing() }
-  } else if state.stage is :opening(moves) and ui.after("open {moves}", time_between_folds) {
+  } else if state.stage() is :opening(moves) and ui.after("open {moves}", time_between_folds) {
     state.act(:open)
   }
 
@@ -142,12 +142,12 @@ fn save_warning(page: Page) -> List<Run> {
 }
 
 fn header(state: Game) -> List<Run> {
-  dealt = state.round.puzzle
-  folds = tokens(state.round.folds_left(), dealt.fold_limit(), "◆ ", "◇ ")
-  punches = tokens(state.round.punches_left(), dealt.punch_limit(), "● ", "○ ")
+  dealt = state.round().puzzle
+  folds = tokens(state.round().folds_left(), dealt.fold_limit(), "◆ ", "◇ ")
+  punches = tokens(state.round().punches_left(), dealt.punch_limit(), "● ", "○ ")
   [
     Run { text: "Fold and Punch", style: Style { bold: true } },
-    Run { text: "    Level {state.level} of {last_level}    Folds " },
+    Run { text: "    Level {state.level()} of {last_level}    Folds " },
     Run { text: folds, style: Style { color: :yellow } },
     Run { text: "   Punches " },
     Run { text: punches, style: Style { color: :cyan } },
@@ -161,12 +161,14 @@ fn tokens(left: Size, limit: Size, unused: Str, used: Str) -> Text {
 fn message(state: Game) -> List<Run> {
   if state.notice is some(notice) { return highlighted(notice_text(notice)) }
 
-  match state.stage {
-    :working if state.round.punches_left() == 0 => [Run { text: "Press Enter to open the paper." }]
-    :working if state.round.folds_left() == 0 => [
+  match state.stage() {
+    :working if state.round().punches_left() == 0 => [
+      Run { text: "Press Enter to open the paper." },
+    ]
+    :working if state.round().folds_left() == 0 => [
       Run { text: "The outlines on the target show the cells under the punch." },
     ]
-    :working => [Run { text: plan_for(state.level).trick.advice }]
+    :working => [Run { text: plan_for(state.level()).trick.advice }]
     :open if state.shows_marks() => verdict(state)
     :opening(_) | :open => [Run { text: "Opening the paper" }]
   }
@@ -189,14 +191,14 @@ fn trouble_texts(trouble: Trouble) -> (Text, Text) {
 fn verdict(state: Game) -> List<Run> {
   var runs: List<Run> = [
     if state.is_solved() {
-      text = if state.level == last_level { "Solved, at the hardest level!" } else { "Solved!" }
+      text = if state.level() == last_level { "Solved, at the hardest level!" } else { "Solved!" }
       Run { text, style: Style { color: :green, bold: true } }
     } else {
       Run { text: "Not yet.", style: Style { bold: true } }
     },
   ]
 
-  marks = state.round.paper.sheet.cells().map(cell => state.round.mark(cell))
+  marks = state.round().paper.sheet.cells().map(cell => state.round().mark(cell))
   for kind in [Mark.matching, Mark.extra, Mark.missing] {
     (fill, _, label) = boards.mark_look(kind)
     runs.push(Run { text: "   {label}", style: Style { color: fill else :usual, bold: true } })
@@ -231,12 +233,12 @@ fn notice_text(notice: Notice) -> Text {
 }
 
 fn move_keys(state: Game) -> List<(Str, Str)> {
-  if state.stage is not :working and not state.shows_marks() { return [("Enter", "hurry")] }
+  if state.stage() is not :working and not state.shows_marks() { return [("Enter", "hurry")] }
   if state.is_solved() {
-    return [("n", if state.level < last_level { "next level" } else { "play another" })]
+    return [("n", if state.level() < last_level { "next level" } else { "play another" })]
   }
 
-  if state.stage is :open { return [("u", "fold it up again")] }
+  if state.stage() is :open { return [("u", "fold it up again")] }
 
   tool_keys(state) + [("Enter", "open")]
 }
@@ -249,10 +251,10 @@ fn game_keys(state: Game) -> List<(Str, Str)> {
 }
 
 fn tool_keys(state: Game) -> List<(Str, Str)> {
-  match state.tool.kind {
+  match state.tool().kind {
     :crease(:x) => [("←→", "move"), ("↑↓", "turn"), ("a d", "fold left, right"), ("Tab", "punch")]
     :crease(:y) => [("↑↓", "move"), ("←→", "turn"), ("w s", "fold up, down"), ("Tab", "punch")]
-    :punch if state.round.folds_left() == 0 => [("←↑↓→", "move"), ("Space", "punch")]
+    :punch if state.round().folds_left() == 0 => [("←↑↓→", "move"), ("Space", "punch")]
     :punch => [("←↑↓→", "move"), ("Space", "punch"), ("Tab", "crease")]
   }
 }

@@ -40,7 +40,7 @@ fn background_of(frame: Frame, text: Str) -> Color? {
 test "the first screen has a flat sheet, the target and the limits" {
   frame = screen_after(1, "")
   expect cells_shown(frame) == "....../....../....../......"
-  target = pattern(Game.new(1, 0).round.puzzle.solution)
+  target = pattern(Game.new(1, 0).round().puzzle.solution)
   expect cells_shown(frame, is_target: true) == target.replace("o", "●")
   expect frame.text().contains("Level 1 of 12    Folds ◆    Punches ● ●")
 }
@@ -118,7 +118,7 @@ test "one key opens the paper a fold at a time, and then marks it" {
 
 test "the marks tell matching, extra and missing holes apart" {
   var player = Player(1, size: (72, 24))
-  expect pattern(player.state.round.puzzle.solution) == ".o..o./....../..oo../......"
+  expect pattern(player.state.round().puzzle.solution) == ".o..o./....../..oo../......"
   _ = player.press("a{right} {down} \r")
   frame = player.wait(1s)
   expect cells_shown(frame) == ".?○..?○./....../..✓●✓●../..✗●✗●.."
@@ -128,7 +128,7 @@ test "the marks tell matching, extra and missing holes apart" {
 test "every level can be won from the keyboard, and leads to the next" {
   level = each(1..=last_level)
   var player = Player(level, seed: each(1, 2))
-  for move in copy player.state.round.puzzle.solution.moves { _ = player.make(move) }
+  for move in copy player.state.round().puzzle.solution.moves { _ = player.make(move) }
   expect not player.press("").text().contains("Solved")
 
   _ = player.press("\r\r\r\r")
@@ -165,8 +165,8 @@ test "no keys or waits disturb the target" (level: Level, choices: List<u8>) {
     var frame = player.wait(25ms * (choice % 4))
     if frame.text().contains("Your record") { frame = player.press("r") }
     expect frame.text().contains("Target")
-    if player.state.level >= 3 {
-      target = pattern(player.state.round.puzzle.solution)
+    if player.state.level() >= 3 {
+      target = pattern(player.state.round().puzzle.solution)
       expect cells_shown(frame, is_target: true) == target.replace("o", "●")
     }
   }
@@ -207,7 +207,7 @@ fn expect_hint_shows(edit player: Player) {
 test "no message hides a hint, on the way to a win or to a dead end" {
   var player = Player(each(1..=last_level))
   player.page.is_saved = false
-  for move in copy player.state.round.puzzle.solution.moves {
+  for move in copy player.state.round().puzzle.solution.moves {
     expect_hint_shows(edit player)
     _ = player.make(move)
   }
@@ -299,7 +299,7 @@ test "the right holes count only once the paper is open, and a hint then leaves 
 
 // Makes the dealer's moves, opens the paper and waits for the marks.
 fn solve(edit player: Player) -> Text {
-  for move in copy player.state.round.puzzle.solution.moves { _ = player.make(move) }
+  for move in copy player.state.round().puzzle.solution.moves { _ = player.make(move) }
   player.press("\r\r\r\r\r").text()
 }
 
@@ -391,7 +391,7 @@ test "c leaves a fresh sheet and its crease alone, but not one that's been opene
   moved = player.press(left).text()
   refused = player.press("c").text()
   expect refused.lines()[21].trim() == "This sheet is already fresh."
-  expect refused.lines()[..21] == moved.lines()[..21] and player.state.tool.at.x == 2
+  expect refused.lines()[..21] == moved.lines()[..21] and player.state.tool().at.x == 2
   expect player.press("u").text().contains("There's nothing to undo.")
 
   expect player.press("\r").text().contains("? 8 missing")
