@@ -33,7 +33,7 @@ fn State.new(options: Options) -> State {
 
 fn State.keep(edit self) {
   @save.keep(@game)
-  @page.is_saved = @save.status is :saved
+  @page.is_saved = @save.is_saved()
   if @save.take_trouble() is some(trouble) { @page.trouble = trouble }
 }
 
