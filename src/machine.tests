@@ -1,9 +1,11 @@
 // Starts whole copies of the game on a simulated machine, and presses their keys.
+import bytes
 import io
 import extra/tui
 import server/scenarios { HostProcess, main_host, read_file_bytes, start_command, wait, write_file }
+import ./game { Game, SavedGame }
 import ./main
-import ./player { hinted_key, record_shown }
+import ./player { Player, hinted_key, record_shown }
 
 pub const folder = "/state/fold-and-punch"
 pub const save_path = "{folder}/save"
@@ -35,10 +37,14 @@ pub fn press(game: HostProcess, keys: Str, time: Duration = 600ms) -> Text {
   screen(game)
 }
 
-pub fn quit(game: HostProcess, last_keys: Str = "") {
-  game.type_text("{last_keys}q")
-  expect game.wait_for_exit(5s) == 0
+// Leaves by q or Ctrl-C.
+pub fn quit(game: HostProcess, last_keys: Str = "", key: Str = "q") {
+  game.type_text("{last_keys}{key}")
+  expect game.wait_for_exit(5s) == if key == ctrl_c { 130 } else { 0 }
 }
+
+// Returns what's left on the terminal of a game that has ended.
+pub fn printed(game: HostProcess) -> Text { screen(game).trim() }
 
 pub fn restart(game: HostProcess, last_keys: Str = "") -> HostProcess {
   quit(game, last_keys)
@@ -87,9 +93,10 @@ pub fn change_folder(change: FolderChange) {
   if change is :copied and saved is some(contents) { write_file(save_path, contents) }
 }
 
-// Leaves by q or Ctrl-C, and returns what's on the terminal once it has been restored.
-pub fn leave(game: HostProcess, key: Str = "q") -> Text {
-  game.type_text(key)
-  expect game.wait_for_exit(5s) == if key == ctrl_c { 130 } else { 0 }
-  screen(game).trim()
+// Returns the keys that make the holes of the saved puzzle, which has to be flat.
+pub fn winning_keys() -> Text {
+  saved = bytes.try_decode<SavedGame>(save_contents()[4..]) else panic("the save is damaged")
+  var player = Player(1)
+  player.state = Game.resumed(saved) else panic("the save is refused")
+  player.make_holes()
 }

@@ -2,6 +2,7 @@
 import sockets { FakeSignals }
 import system { FakeDisk, FakeEnv, FakeLog, FakeStdin, FakeStdout }
 import unix { FakeTerminal }
+import ./player { keys_for_seed_0 }
 
 with Env = FakeEnv.new(),
   Fs, Disk, FileInfo, FileControl = FakeDisk.new(),
@@ -40,7 +41,7 @@ test "it says so if there's no terminal" {
 test "a level and a seed choose the puzzle, which can be won" {
   run_as_written()
   Env.arguments = ["--level", "1", "--seed", "0"]
-  Stdin.after(1s, "a\x1b[C \x1b[A\x1b[A\x1b[D \r")
+  Stdin.after(1s, "{keys_for_seed_0}\r")
   Stdin.after(5s, "q")
   expect main() == 0 and Stdout.out.contains("Solved!")
 }

@@ -11,6 +11,11 @@ pub const down = "\x1b[B"
 pub const right = "\x1b[C"
 pub const left = "\x1b[D"
 
+// The keys that make the holes of the first puzzle at level 1, for each of two seeds. Enter then
+// wins.
+pub const keys_for_seed_0 = "a{right} {up}{up}{left} "
+pub const keys_for_seed_1 = "a{right} {up} "
+
 pub data Player { state: Game, page: view.Page = view.Page {}, session: ui.Session }
 
 pub fn Player.new(level: Level, seed: u64 = 0, size: (Int, Int) = (80, 24)) -> Player {
@@ -41,9 +46,28 @@ pub fn Player.wait(edit self, time: Duration) -> Frame {
   @press("")
 }
 
-// Makes the move from the keyboard, and returns the keys that it took.
-pub fn Player.make(edit self, move: Move) -> Text {
+// Makes the dealer's moves from the keyboard, on a flat sheet, and returns the keys that it took.
+pub fn Player.make_holes(edit self, before_each_move: fn(edit Player) = do_nothing) -> Text {
   var typed = ""
+  for move in copy @state.round().puzzle.solution.moves {
+    before_each_move(edit self)
+    @make(move, edit typed)
+  }
+
+  typed
+}
+
+pub fn do_nothing(edit _player: Player) {}
+
+// Makes the holes, hurries the paper open and returns the screen with its marks.
+pub fn Player.solve(edit self) -> Text {
+  _ = @make_holes()
+  solved = @press("\r\r\r\r\r").text()
+  expect solved.contains("Solved")
+  solved
+}
+
+fn Player.make(edit self, move: Move, edit typed: Text) {
   if (move is :punch(_)) != (@state.tool().kind is :punch) { @press_noting("\t", edit typed) }
   match move {
     :fold(fold) => {
@@ -57,8 +81,6 @@ pub fn Player.make(edit self, move: Move) -> Text {
       @press_noting(" ", edit typed)
     }
   }
-
-  typed
 }
 
 // Steers the tool along one axis, with no more presses than the widest sheet needs.

@@ -1,7 +1,7 @@
 // What the player is told on leaving a game that isn't saved.
 import server/scenarios { main_host, set_disk_fault, write_file }
 import ./machine {
-  change_folder, ctrl_c, leave, on_machine, press, quit, screen, save_contents, save_path, start,
+  change_folder, ctrl_c, printed, on_machine, press, quit, screen, save_contents, save_path, start,
   win,
 }
 import ./main
@@ -19,9 +19,11 @@ test "a second copy says that it wasn't saved, and the first says nothing" with 
     second = start()
     _ = press(second, "]")
     key = each("q", ctrl_c)
-    expect leave(second, key) == second_copy
+    quit(second, key: key)
+    expect printed(second) == second_copy
     _ = win(first)
-    expect leave(first, key) == ""
+    quit(first, key: key)
+    expect printed(first) == ""
   })
 }
 
@@ -33,7 +35,8 @@ test "a game whose save was replaced says so, and leaves that save alone" with s
     _ = press(game, "n")
     write_file(save_path, older)
     _ = press(game, left)
-    expect leave(game, each("q", ctrl_c)) == replaced and save_contents() == older
+    quit(game, key: each("q", ctrl_c))
+    expect printed(game) == replaced and save_contents() == older
   })
 }
 
@@ -43,9 +46,14 @@ test "a game whose save was taken by another copy says that it was replaced" wit
     _ = win(first)
     change_folder(:removed)
     other = start()
-    if each(true, false) { expect leave(other) == "" }
+    if each(true, false) {
+      quit(other)
+      expect printed(other) == ""
+    }
+
     expect press(first, "n").contains("Not saved")
-    expect leave(first) == replaced
+    quit(first)
+    expect printed(first) == replaced
   })
 }
 
@@ -55,13 +63,16 @@ test "a game that can't be written says so, unless it's practice" with scenarios
     (arguments, said) = each(("", unusable), ("--seed 1", ""))
     game = start(arguments)
     _ = press(game, "a")
-    expect leave(game) == said
+    quit(game)
+    expect printed(game) == said
   })
 }
 
 test "a game with no folder to save in says so" with scenarios {
   scenarios.run(main.main, autostart: false, settings: ["HOME="], () => {
-    expect leave(start()) == unusable
+    game = start()
+    quit(game)
+    expect printed(game) == unusable
   })
 }
 
@@ -113,7 +124,8 @@ test "whatever goes wrong, I'm told why, or else my game comes back" with scenar
     if timing is not :before_start { mishap.strike(older) }
     if timing is :during_play { shown = press(game, each(left, "]{left}")) }
 
-    said = leave(game, each("q", ctrl_c))
+    quit(game, key: each("q", ctrl_c))
+    said = printed(game)
     expect said == match timing {
       :before_start => mishap.before_start
       :during_play => mishap.during_play
@@ -139,6 +151,7 @@ test "a second copy says that it was one, whatever else is wrong" with scenarios
     second = start()
     if not is_early { mishap.strike(older) }
     if each(true, false) { quit(first) }
-    expect leave(second) == second_copy
+    quit(second)
+    expect printed(second) == second_copy
   })
 }

@@ -1,5 +1,4 @@
 // Runs whole copies of the game on a simulated machine, to see what's kept between them.
-import bytes
 import codec
 import random
 import unix
@@ -7,23 +6,12 @@ import server/scenarios {
   HostProcess, main_host, read_file_bytes, remove_file, set_disk_fault, start_command, wait,
   write_file,
 }
-import ./game { Game, SavedGame }
 import ./machine {
   folder, follow_hint, on_machine, press, quit, record_of, restart, save_contents, save_path,
-  screen, start, time_to_save, leave, win,
+  screen, start, time_to_save, printed, win, winning_keys,
 }
 import ./main
-import ./player { Player, left, record_shown, right, up }
-
-// Returns the keys that make the holes of the saved puzzle, which has to be flat.
-fn winning_keys() -> Text {
-  saved = bytes.try_decode<SavedGame>(save_contents()[4..]) else panic("the save is damaged")
-  var player = Player(1)
-  player.state = Game.resumed(saved) else panic("the save is refused")
-  var keys = ""
-  for move in copy player.state.round().puzzle.solution.moves { keys.add(player.make(move)) }
-  keys
-}
+import ./player { keys_for_seed_1, left }
 
 test "a restart carries on with the same paper and tool, and undo goes on working" with scenarios {
   on_machine(() => {
@@ -123,7 +111,8 @@ test "a restart after quitting from the record shows the game, with its hint" wi
     first = start()
     hinted = press(first, "h")
     expect press(first, "r").contains("Your record")
-    expect leave(first) == ""
+    quit(first)
+    expect printed(first) == ""
     expect screen(start()) == hinted and hinted.contains("Hint: ")
   })
 }
@@ -148,7 +137,7 @@ test "--seed leaves the save alone, and --level leaves the saved puzzle for a ne
 
     practice = start("--level 1 --seed 1")
     expect screen(practice).contains("Not saved")
-    solved = press(practice, "a{right} {up} \r")
+    solved = press(practice, "{keys_for_seed_1}\r")
     expect solved.contains("4 matching")
       and solved.contains("Solved!")
       and solved.contains("Not saved")
@@ -302,7 +291,8 @@ test "a save that's found damaged on quitting is set aside without a word" with 
     folded = press(game, "a")
     damaged = concat([save_contents(), "x"])
     write_file(save_path, damaged)
-    expect leave(game) == ""
+    quit(game)
+    expect printed(game) == ""
     expect read_file_bytes("{folder}/damaged-1") == damaged
     expect screen(start()) == folded and not folded.contains("save")
   })

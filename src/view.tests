@@ -2,7 +2,10 @@ import bytes
 import extra/tui { Color, Frame }
 import ./helpers { pattern }
 import ./levels { Level }
-import ./player { Player, arrow, down, hinted_key, left, letter, record_shown, right, up }
+import ./player {
+  Player, arrow, down, hinted_key, keys_for_seed_0, keys_for_seed_1, left, letter, record_shown,
+  right, up,
+}
 
 // Waits for any flap to land. The screen is narrow, so that each cell has one row.
 fn screen_after(level: Level, typed: Str) -> Frame {
@@ -74,7 +77,7 @@ test "undo gives back the screen" {
 test "Backspace undoes when it's sent as Ctrl-H, and isn't a hint" {
   var player = Player(1, seed: 1)
   expect player.press("a\x08").text().contains("Folds ◆    Punches ● ●")
-  _ = player.press("a{right} {up} \r")
+  _ = player.press("{keys_for_seed_1}\r")
   expect player.wait(1s).text().contains("Counts as unaided.")
 }
 
@@ -128,7 +131,7 @@ test "the marks tell matching, extra and missing holes apart" {
 test "every level can be won from the keyboard, and leads to the next" {
   level = each(1..=last_level)
   var player = Player(level, seed: each(1, 2))
-  for move in copy player.state.round().puzzle.solution.moves { _ = player.make(move) }
+  _ = player.make_holes()
   expect not player.press("").text().contains("Solved")
 
   _ = player.press("\r\r\r\r")
@@ -207,11 +210,7 @@ fn expect_hint_shows(edit player: Player) {
 test "no message hides a hint, on the way to a win or to a dead end" {
   var player = Player(each(1..=last_level))
   player.page.is_saved = false
-  for move in copy player.state.round().puzzle.solution.moves {
-    expect_hint_shows(edit player)
-    _ = player.make(move)
-  }
-
+  _ = player.make_holes(before_each_move: expect_hint_shows)
   expect_hint_shows(edit player)
   expect player.press("c\t {left} h").text().contains("there's no way to win")
   expect_hint_shows(edit player)
@@ -225,7 +224,7 @@ test "the crease isn't offered once the folds are used up" {
 
 test "undo gives back a solved puzzle, and n still leads to the next level" {
   var player = Player(1)
-  _ = player.press("a{right} {up}{up}{left} \r")
+  _ = player.press("{keys_for_seed_0}\r")
   solved = player.wait(1s).text()
   next = player.press("n").text()
   expect solved.contains("Solved!") and next.contains("Level 2 of 12")
@@ -292,15 +291,8 @@ test "the help names the keys that fold over this crease" {
 }
 
 test "the right holes count only once the paper is open, and a hint then leaves it open" {
-  winning = "a{right} {up}{up}{left} "
-  expect screen_after(1, "{winning}n").text().contains("Level 1 of 12")
-  expect screen_after(1, "{winning}\rh").text().contains("Solved!")
-}
-
-// Makes the dealer's moves, opens the paper and waits for the marks.
-fn solve(edit player: Player) -> Text {
-  for move in copy player.state.round().puzzle.solution.moves { _ = player.make(move) }
-  player.press("\r\r\r\r\r").text()
+  expect screen_after(1, "{keys_for_seed_0}n").text().contains("Level 1 of 12")
+  expect screen_after(1, "{keys_for_seed_0}\rh").text().contains("Solved!")
 }
 
 test "the record shows each level's counts and the totals, and a win says how it counts" {
@@ -309,13 +301,13 @@ test "the record shows each level's counts and the totals, and a win says how it
   expect record_shown(player.press("r").text()) == ""
 
   _ = player.press("r")
-  expect solve(edit player).contains("Counts as unaided.")
+  expect player.solve().contains("Counts as unaided.")
   _ = player.press("nh")
-  expect solve(edit player).contains("Counts as with hints.")
+  expect player.solve().contains("Counts as with hints.")
   _ = player.press("]".repeat(10))
-  _ = solve(edit player)
+  _ = player.solve()
   _ = player.press("n")
-  text = solve(edit player)
+  text = player.solve()
   expect text.contains("Counts as unaided.")
     and text.contains("r record")
     and not text.contains("…")
@@ -339,7 +331,7 @@ test "r or Esc goes back from the record, where the game's keys do nothing" {
 
 test "an opening waits for the record to be closed" {
   var player = Player(1)
-  _ = player.press("a{right} {up}{up}{left} \rr")
+  _ = player.press("{keys_for_seed_0}\rr")
   expect record_shown(player.wait(2s).text()) == ""
   _ = player.press("r")
   expect player.wait(1s).text().contains("Counts as unaided.")
@@ -350,7 +342,7 @@ test "c gives the first screen again, and a puzzle that's solved twice counts on
   first = player.press("")
   expect first.text().contains("Folds ◆    Punches ● ●") and first.text().contains("←→ move")
   expect player.press("a c").runs() == first.runs()
-  _ = player.press("a{right} {up} \r")
+  _ = player.press("{keys_for_seed_1}\r")
   expect player.wait(1s).text().contains("Counts as unaided.")
 
   expect player.press("c").runs() == first.runs() and not first.text().contains("Solved")
@@ -421,16 +413,11 @@ test "the help names c, with nothing cut off, at every stage" {
   var player = Player(each(1, last_level))
   player.page.is_saved = false
   keys = each("", up, "\t", "a", "a\r", "\r", "h")
-  for text in [player.press(keys).text(), solve_afresh(edit player)] {
+  unsolved = player.press(keys).text()
+  _ = player.press("c")
+  for text in [unsolved, player.solve()] {
     expect text.contains("c start over") and text.contains("q quit") and not text.contains("…")
   }
-}
-
-fn solve_afresh(edit player: Player) -> Text {
-  _ = player.press("c")
-  text = solve(edit player)
-  expect text.contains("Solved")
-  text
 }
 
 test "capital letters do nothing" {
@@ -443,7 +430,7 @@ test "capital letters do nothing" {
 
 test "n before a win's last flap lands goes up a level, and the win counts only after undo" {
   var player = Player(1, seed: 1)
-  expect player.press("a{right} {up} \rn").text().contains("Level 2 of 12")
+  expect player.press("{keys_for_seed_1}\rn").text().contains("Level 2 of 12")
   expect record_shown(player.press("r").text()) == ""
 
   back = player.press("ru").text()
