@@ -1,31 +1,11 @@
 // What the player is told on leaving a game that isn't saved.
 import server/scenarios { main_host, set_disk_fault, write_file }
 import ./machine {
-  change_folder, ctrl_c, printed, on_machine, press, quit, screen, save_contents, save_path, start,
-  win,
+  ctrl_c, on_machine, press, printed, quit, save_contents, save_path, screen, start, win,
 }
 import ./main
+import ./mishaps { Mishap, replaced, unusable }
 import ./player { left }
-
-const second_copy = "Your game wasn't saved: another copy was running."
-const replaced = "Your game wasn't saved: the save was replaced while you played."
-const unusable = "Your game wasn't saved: the save can't be read or written."
-
-test "a second copy says that it wasn't saved, and the first says nothing" with scenarios {
-  on_machine(() => {
-    first = start()
-    change_folder(:copied)
-    _ = press(first, "au")
-    second = start()
-    _ = press(second, "]")
-    key = each("q", ctrl_c)
-    quit(second, key: key)
-    expect printed(second) == second_copy
-    _ = win(first)
-    quit(first, key: key)
-    expect printed(first) == ""
-  })
-}
 
 test "a game whose save was replaced says so, and leaves that save alone" with scenarios {
   on_machine(() => {
@@ -37,23 +17,6 @@ test "a game whose save was replaced says so, and leaves that save alone" with s
     _ = press(game, left)
     quit(game, key: each("q", ctrl_c))
     expect printed(game) == replaced and save_contents() == older
-  })
-}
-
-test "a game whose save was taken by another copy says that it was replaced" with scenarios {
-  on_machine(() => {
-    first = start()
-    _ = win(first)
-    change_folder(:removed)
-    other = start()
-    if each(true, false) {
-      quit(other)
-      expect printed(other) == ""
-    }
-
-    expect press(first, "n").contains("Not saved")
-    quit(first)
-    expect printed(first) == replaced
   })
 }
 
@@ -85,32 +48,7 @@ test "a game that's stopped by a signal says nothing" with scenarios {
   })
 }
 
-// What a lone copy says as it's left, by when the mishap came.
-table Mishap      | before_start: Str | during_play: Str | after_last_move: Str {
-  nothing         | ""                | ""               | ""
-  older_save      | ""                | replaced         | replaced
-  damaged_save    | ""                | ""               | ""
-  unreadable_save | unusable          | unusable         | unusable
-  removed_folder  | ""                | ""               | ""
-  full_disk       | unusable          | unusable         | ""
-  failing_disk    | unusable          | unusable         | ""
-  no_locks        | unusable          | ""               | ""
-}
-
 type Timing = before_start | during_play | after_last_move
-
-fn Mishap.strike(self, older: [u8]) {
-  match self {
-    :nothing => {}
-    :older_save => write_file(save_path, older)
-    :damaged_save => write_file(save_path, "oops")
-    :unreadable_save => main_host().edit_disk(disk => disk.denied = [save_path])
-    :removed_folder => change_folder(:removed)
-    :full_disk => set_disk_fault(:full, optional: true)
-    :failing_disk => set_disk_fault(:error, optional: true)
-    :no_locks => main_host().edit_disk(disk => disk.has_flock = false)
-  }
-}
 
 test "whatever goes wrong, I'm told why, or else my game comes back" with scenarios {
   set_time_limit(120s)
@@ -135,23 +73,5 @@ test "whatever goes wrong, I'm told why, or else my game comes back" with scenar
     set_disk_fault(:ok)
     main_host().edit_disk(disk => disk.has_flock = true)
     if said == "" { expect screen(start()) == shown }
-  })
-}
-
-test "a second copy says that it was one, whatever else is wrong" with scenarios {
-  on_machine(() => {
-    first = start()
-    older = save_contents()
-    _ = press(first, "]")
-
-    // After either of these two, a new copy can't tell that another is running.
-    mishap = each(Mishap.all)
-    is_early = mishap is not :removed_folder | :no_locks and each(true, false)
-    if is_early { mishap.strike(older) }
-    second = start()
-    if not is_early { mishap.strike(older) }
-    if each(true, false) { quit(first) }
-    quit(second)
-    expect printed(second) == second_copy
   })
 }
