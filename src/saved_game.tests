@@ -78,64 +78,97 @@ test "a new level keeps the record, and undo goes back to the saved puzzle" {
   expect_same_position(game, before)
 }
 
-test "a save that the rules wouldn't allow is refused, even if undo would reach the fault" {
-  fair = game_after(2, [:fold(:left), :punch, :punch])
-  expect fair.round().paper.moves == [fold(:left, 3), punch(1, 3)]
-  punch_tool = copy fair.tool()
-  var bad = fair.position.saved()
-  match each(0..=14) {
-    0 => bad.level = 3
-    1 => bad.solution.push(punch(0, 0))
-    2 => bad.solution[0] = fold(:left, Int.max_value())
-    3 => bad.solution[3] = bad.solution[2]
-    4 => bad.solution = [punch(0, 0), punch(1, 0), punch(2, 0), punch(3, 0)]
-    5 => bad.tool.at.x = Int.min_value()
-    6 => bad.tool = Tool { kind: :crease(:x), at: Cell { x: 0, y: 0 } }
-    7 => _ = bad.past_tools.pop()
-    8 => bad.past_tools[1].at.y = 0
-    9 => bad.past_tools[0].at.y = 6
-    10 => bad.stage = :opening(each(0..=3))
-    11 => {
-      bad.moves.push(punch(1, 3))
-      bad.past_tools.push(punch_tool)
-    }
-    12 => for y in 0..2 {
-      bad.moves.push(punch(0, y))
-      bad.past_tools.push(Tool { kind: :punch, at: Cell { x: 0, y } })
-    }
-    13 => for line in [2, 1] {
-      bad.moves.push(fold(:left, line))
-      bad.past_tools.push(Tool { kind: :crease(:x), at: Cell { x: line, y: 0 } })
-    }
-    else => bad.moves[1] = punch(5, 3)
-  }
-
+// The fault may be in the puzzle that's shown, or in one that only undo would reach.
+fn expect_refused(fair: Game, bad: SavedPosition) {
+  expect Game.resumed(fair.saved()) is not none
   expect Game.resumed(SavedGame { ..fair.saved(), current: bad }) is none
   expect Game.resumed(SavedGame { ..fair.saved(), left_behind: [bad] }) is none
 }
 
+type PositionFault =
+  | puzzle_of_another_level
+  | solution_with_an_extra_move
+  | solution_off_the_paper
+  | solution_with_a_spare_punch
+  | solution_with_no_folds
+  | tool_off_the_paper
+  | crease_on_the_edge
+  | move_with_no_past_tool
+  | past_tool_away_from_its_move
+  | past_tool_off_the_paper
+  | impossible_opening
+  | same_hole_punched_twice
+  | too_many_punches
+  | too_many_folds
+  | punch_off_the_paper
+
+test "a save that the rules wouldn't allow is refused, even if undo would reach the fault" {
+  fair = game_after(2, [:fold(:left), :punch, :punch])
+  expect fair.round().paper.moves == [fold(:left, 3), punch(1, 3)]
+  var bad = fair.position.saved()
+  match each(PositionFault.all) {
+    :puzzle_of_another_level => bad.level = 3
+    :solution_with_an_extra_move => bad.solution.push(punch(0, 0))
+    :solution_off_the_paper => bad.solution[0] = fold(:left, Int.max_value())
+    :solution_with_a_spare_punch => bad.solution[3] = bad.solution[2]
+    :solution_with_no_folds => bad.solution = [punch(0, 0), punch(1, 0), punch(2, 0), punch(3, 0)]
+    :tool_off_the_paper => bad.tool.at.x = Int.min_value()
+    :crease_on_the_edge => bad.tool = Tool { kind: :crease(:x), at: Cell { x: 0, y: 0 } }
+    :move_with_no_past_tool => _ = bad.past_tools.pop()
+    :past_tool_away_from_its_move => bad.past_tools[1].at.y = 0
+    :past_tool_off_the_paper => bad.past_tools[0].at.y = 6
+    :impossible_opening => bad.stage = :opening(each(0..=3))
+    :same_hole_punched_twice => {
+      bad.moves.push(punch(1, 3))
+      bad.past_tools.push(fair.tool())
+    }
+    :too_many_punches => for y in 0..2 {
+      bad.moves.push(punch(0, y))
+      bad.past_tools.push(Tool { kind: :punch, at: Cell { x: 0, y } })
+    }
+    :too_many_folds => for line in [2, 1] {
+      bad.moves.push(fold(:left, line))
+      bad.past_tools.push(Tool { kind: :crease(:x), at: Cell { x: line, y: 0 } })
+    }
+    :punch_off_the_paper => bad.moves[1] = punch(5, 3)
+  }
+
+  expect_refused(fair, bad)
+}
+
+type ScrapFault =
+  | tool_off_the_paper
+  | impossible_opening
+  | move_with_no_past_tool
+  | too_many_punches
+  | too_many_folds
+  | fresh_sheet
+
 test "a save is refused if a sheet that was started over breaks the rules" {
   fair = game_after(1, [:fold(:left), :punch, :start_over])
-  expect Game.resumed(fair.saved()) is not none
   var bad = fair.position.saved()
   edit scrap = bad.scraps[0]
-  match each(0..=5) {
-    0 => scrap.tool.at.x = Int.max_value()
-    1 => scrap.stage = :opening(0)
-    2 => _ = scrap.past_tools.pop()
-    3 => for y in 0..2 {
+  match each(ScrapFault.all) {
+    :tool_off_the_paper => scrap.tool.at.x = Int.max_value()
+    :impossible_opening => scrap.stage = :opening(0)
+    :move_with_no_past_tool => _ = scrap.past_tools.pop()
+    :too_many_punches => for y in 0..2 {
       scrap.moves.push(punch(0, y))
       scrap.past_tools.push(Tool { kind: :punch, at: Cell { x: 0, y } })
     }
-    4 => {
+    :too_many_folds => {
       scrap.moves.push(fold(:left, 1))
       scrap.past_tools.push(Tool { kind: :crease(:x), at: Cell { x: 1, y: 0 } })
     }
-    else => scrap = SavedAttempt { moves: [], past_tools: [], tool: fair.tool(), stage: :working }
+    :fresh_sheet => scrap = SavedAttempt {
+      moves: [],
+      past_tools: [],
+      tool: fair.tool(),
+      stage: :working,
+    }
   }
 
-  expect Game.resumed(SavedGame { ..fair.saved(), current: bad }) is none
-  expect Game.resumed(SavedGame { ..fair.saved(), left_behind: [bad] }) is none
+  expect_refused(fair, bad)
 }
 
 test "a record of a target that can't be is refused" {
