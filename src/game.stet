@@ -13,7 +13,7 @@ import ./round { Refusal, Round, has_target, is_allowed }
 import ./swing { Swing }
 import ./tool { Kind, Tool }
 
-part saved_game
+part game_claims, saved_game
 
 pub type Game {
   position: Position,
@@ -116,82 +116,15 @@ pub fn Game.advance_swing(edit self) {
 
 // An action lands any flap that's in the air, so the player never has to wait for one.
 pub fn Game.act(edit self, action: Action) {
-  // A key makes the move that the tool shows, just when the rules allow it, and no other.
-  claim if action is not :start_over | :undo | :next_puzzle | :change_level(_) {
-    @level() == old @level()
-      and @round().puzzle == old @round().puzzle
-      and @round().paper.moves
-        == if move_made(old self, action) is some(move) {
-          old @round().paper.moves + [move]
-        } else {
-          old @round().paper.moves
-        }
-  }
-
-  // Undo takes back one move, once the paper is folded up.
-  claim if action is :undo
-      and old @stage() is :working
-      and (old @round().paper.moves).last() is some(last) {
-    @stage() is :working
-      and @round().puzzle == old @round().puzzle
-      and @round().paper.moves + [last] == old @round().paper.moves
-  }
-
-  // A new puzzle starts flat, and its target isn't the one that the player has just left.
-  claim if action is :next_puzzle or (action is :change_level(_) and @level() != old @level()) {
-    @stage() is :working
-      and @round().paper.moves.is_empty()
-      and not looks_like(@round().puzzle, old @round().puzzle)
-  }
-
-  // Starting over gives the same puzzle on a flat sheet, with all of its folds and punches, and
-  // leaves the record alone.
-  claim if action is :start_over {
-    @level() == old @level()
-      and @round().puzzle == old @round().puzzle
-      and @stage() is :working
-      and @swing is none
-      and @round().paper.moves.is_empty()
-      and @round().folds_left() == @round().puzzle.fold_limit()
-      and @round().punches_left() == @round().puzzle.punch_limit()
-      and identical(@record, old @record)
-  }
-
-  // It leaves alone all that the next deal depends on.
-  claim if action is :start_over { identical(@position.rng, old @position.rng) }
-
-  // On a fresh sheet, it only says so.
-  claim if action is :start_over
-      and old @stage() is :working
-      and (old @round().paper.moves).is_empty() {
-    identical(self, Game { ..old self, swing: none, notice: :already_fresh })
-  }
-
-  // A hint is true, and if it names a move, that move's key then makes it.
-  claim if action is :hint
-      and not (old @stage() is :open and has_target(@round().puzzle, @round().paper.moves)) {
-    @stage() is :working
-      and @notice is some(:hint(advice))
-      and is_right(advice, @round())
-      and if advice is :make(move) { move_made(self, action_for(move)) == move }
-  }
-
-  // The record takes in each hint and each win, and changes in no other way.
+  // These are spelled out in game_claims.stet.
+  claim makes_only_the_tools_move(old self, action, self)
+  claim undoes_one_move(old self, action, self)
+  claim deals_another_target(old self, action, self)
+  claim starts_over(old self, action, self)
+  claim hints_truly(old self, action, self)
   claim is_recorded(old @record, self, was_hinted: @notice is some(:hint(_)))
-
-  // Nobody loses a count or gets one for nothing, and a hint can't be hidden.
-  claim every id, was in old @record.standings {
-    now = @record.standings.get(id)
-    if was is :hinted { now is some(:hinted | :solved(:with_hints)) } else { now == was }
-  }
-
-  claim every id, now in @record.standings {
-    if now is :solved(_) and (old @record.standings).get(id) != now {
-      id.is_for(@level(), @round().puzzle)
-        and @stage() is :open
-        and has_target(@round().puzzle, @round().paper.moves)
-    }
-  }
+  claim keeps_standings(old @record, @record)
+  claim counts_only_wins(old @record, self)
 
   @notice = none
   @swing = none
@@ -211,46 +144,6 @@ pub fn Game.act(edit self, action: Action) {
   }
 
   @count_any_win()
-}
-
-// The game's record is the one from before, with any hint or win on the puzzle that's now shown.
-spec fn is_recorded(before: Record, game: Game, was_hinted: Bool) -> Bool {
-  every id: PuzzleId {
-    was = before.standings.get(id)
-    now = game.record.standings.get(id)
-    match was {
-      _ if not id.is_for(game.level(), game.round().puzzle) => now == was
-      none if was_hinted => now is some(:hinted)
-      none if shows_win(game) => now is some(:solved(:unaided))
-      some(:hinted) if shows_win(game) => now is some(:solved(:with_hints))
-      else => now == was
-    }
-  }
-}
-
-spec fn shows_win(game: Game) -> Bool {
-  game.stage() is :open
-    and game.swing is none
-    and has_target(game.round().puzzle, game.round().paper.moves)
-}
-
-spec fn move_made(game: Game, action: Action) -> Move? {
-  Tool { kind, at } = game.tool()
-  move: Move = match action {
-    _ if game.stage() is not :working => return none
-    :fold(toward) if kind == :crease(toward.axis) =>
-      :fold(Fold { toward, line: at.along(toward.axis) })
-    :punch
-      if kind is :punch and makes_hole(game.round().paper.sheet, game.round().paper.moves, at) =>
-        :punch(at)
-    else => return none
-  }
-
-  if is_allowed(game.round(), move) { move } else { none }
-}
-
-spec fn action_for(move: Move) -> Action {
-  if move is :fold(fold) { :fold(fold.toward) } else { :punch }
 }
 
 fn Game.deal_at(edit self, level: Level) {
@@ -349,66 +242,4 @@ fn Game.give_hint(edit self) {
   @notice = :hint(advice)
   @record.note_hint(@puzzle_id())
   if advice is :make(move) { @hold(Tool.for_move(move, @round().paper)) }
-}
-
-// A theorem, which the game doesn't call. After any fold, punch, opening, start over or change of
-// puzzle, undo gives back the whole game as it was, even if the tool has been moved since. That
-// includes what further undos go back to, but not the record.
-pub fn undo_restores(before: Game, action: Action, adjustments: [Action]) -> ProofOnly<Bool> {
-  require adjustments.all(each => each is :nudge(_) | :swap_tool)
-
-  claim result
-
-  var game = copy before
-  game.act(action)
-  is_step = match action {
-    :fold(_) | :punch => game.round() != before.round()
-    :open => before.stage() is :working
-    :start_over => before.stage() is not :working or not before.round().paper.moves.is_empty()
-    :next_puzzle => true
-    :change_level(_) => game.level() != before.level()
-    :nudge(_) | :swap_tool | :hint | :undo => false
-  }
-
-  spec stepped = game
-  for adjustment in adjustments {
-    invariant identical(game.left_behind, stepped.left_behind)
-    invariant identical(game.position, Position {
-      ..stepped.position,
-      attempt: stepped.position.attempt.with_tool(game.tool()),
-    })
-
-    invariant game.stage() is :working or game.tool() == stepped.tool()
-
-    game.act(adjustment)
-  }
-
-  game.act(:undo)
-  spec restored = Game { ..before, swing: game.swing, notice: none, record: game.record }
-  proof_only(not is_step or identical(game, restored))
-}
-
-// A theorem, which the game doesn't call. After starting over, the next puzzle is the one that it
-// would have been, and so is the dealer's state for those after it. The exception is `n` on a
-// solved puzzle, which would have gone up a level and now stays.
-pub fn start_over_keeps_deals(before: Game, leave: Action) -> ProofOnly<Bool> {
-  require leave is :next_puzzle | :change_level(_)
-
-  claim result
-
-  var steady = copy before, fickle = copy before
-  steady.act(leave)
-  fickle.act(:start_over)
-  fickle.act(leave)
-  spec was_solved =
-    before.stage() is :open and has_target(before.round().puzzle, before.round().paper.moves)
-  proof_only(
-    if leave is :next_puzzle and was_solved {
-      fickle.level() == before.level()
-    } else {
-      fickle.level() == steady.level()
-        and fickle.round().puzzle == steady.round().puzzle
-        and identical(fickle.position.rng, steady.position.rng)
-    }
-  )
 }
