@@ -136,8 +136,10 @@ pub fn can_be_won(puzzle: Puzzle) -> Bool {
   round.is_won()
 }
 
-// Undoing a move gives back exactly the round that there was before it.
-pub fn undo_restores(before: Round, move: Move) -> Bool {
+// Undoing a move returns it, and gives back exactly the round that there was before. The game's
+// `undo_restores` covers only the moves that a key makes. This covers all that the rules accept,
+// such as a punch that makes no new hole.
+pub fn undo_reverses_play(before: Round, move: Move) -> Bool {
   claim if succeeds { result }
 
   var round = copy before

@@ -41,7 +41,7 @@ test "moves beyond the limits, or off the paper, are refused" {
 }
 
 test "undo gives back each move, and then does nothing" {
-  expect undo_restores(new_round(), each(fold(:left, 1), punch(2, 0)))
+  expect undo_reverses_play(new_round(), each(fold(:left, 1), punch(2, 0)))
 
   var round = after([fold(:left, 3), punch(0, 0)])
   expect round.undo() == punch(0, 0)
