@@ -1,6 +1,6 @@
 // What the screen shows, and what each key does.
 import extra/term_ui as ui
-import extra/tui { Key, Run, Style }
+import extra/tui { Key, Mods, Run, Style }
 import ./boards
 import ./game { Action, Game, Notice }
 import ./grid { Direction }
@@ -12,25 +12,27 @@ import ./save_file { Trouble }
 const time_between_frames = 25ms
 const time_between_folds = 400ms
 
-const keys: List<(Key, Action)> = [
-  (:left, :nudge(:left)),
-  (:right, :nudge(:right)),
-  (:up, :nudge(:up)),
-  (:down, :nudge(:down)),
-  (:char(fold_key(:left)), :fold(:left)),
-  (:char(fold_key(:right)), :fold(:right)),
-  (:char(fold_key(:up)), :fold(:up)),
-  (:char(fold_key(:down)), :fold(:down)),
-  (:tab, :swap_tool),
-  (:char(' '), :punch),
-  (:enter, :open),
-  (:char('c'), :start_over),
-  (:char('h'), :hint),
-  (:char('n'), :next_puzzle),
-  (:char('['), :change_level(:easier)),
-  (:char(']'), :change_level(:harder)),
-  (:char('u'), :undo),
-  (:backspace, :undo),
+// Every key that acts on the game. `show` has the others, which quit or show the record.
+const action_keys: List<(Key, Mods, Action)> = [
+  (:left, :plain, :nudge(:left)),
+  (:right, :plain, :nudge(:right)),
+  (:up, :plain, :nudge(:up)),
+  (:down, :plain, :nudge(:down)),
+  (:char(fold_key(:left)), :plain, :fold(:left)),
+  (:char(fold_key(:right)), :plain, :fold(:right)),
+  (:char(fold_key(:up)), :plain, :fold(:up)),
+  (:char(fold_key(:down)), :plain, :fold(:down)),
+  (:tab, :plain, :swap_tool),
+  (:char(' '), :plain, :punch),
+  (:enter, :plain, :open),
+  (:char('c'), :plain, :start_over),
+  (:char('h'), :plain, :hint),
+  (:char('n'), :plain, :next_puzzle),
+  (:char('['), :plain, :change_level(:easier)),
+  (:char(']'), :plain, :change_level(:harder)),
+  (:char('u'), :plain, :undo),
+  (:backspace, :plain, :undo),
+  (:char('h'), :ctrl, :undo),  // Some terminals send Backspace this way.
 ]
 
 table fold_key(toward: Direction) -> Char {
@@ -69,8 +71,8 @@ pub fn show(edit state: Game, edit page: Page) -> Bool {
 fn play(edit state: Game, edit page: Page) -> Bool {
   was_solved = state.is_solved()
   var has_moved = false
-  for (key, action) in keys {
-    if is_key_pressed(key) {
+  for (key, mods, action) in action_keys {
+    if ui.is_pressed(key, mods) {
       page.trouble = none
       state.act(action)
       if action is not :nudge(_) | :swap_tool { has_moved = true }
@@ -86,28 +88,24 @@ fn play(edit state: Game, edit page: Page) -> Bool {
   has_moved or state.is_solved() != was_solved
 }
 
-// Some terminals send Backspace as Ctrl-H.
-fn is_key_pressed(key: Key) -> Bool {
-  ui.is_pressed(key) or (key is :backspace and ui.is_pressed(:char('h'), mods: :ctrl))
-}
-
 fn draw_game(state: Game, page: Page) {
   centered_row(header(state))
   ui.canvas((edit frame) => boards.draw(edit frame, state))
   draw_message(state, page)
-  centered_row(credit_shown(state) + key_help(move_keys(state) + [("c", "start over")]))
-  centered_row(save_warning(page) + key_help(game_keys(state)))
+  centered_row(credit_shown(state) + help_row(sheet_help(state)))
+  centered_row(save_warning(page) + help_row(game_help(state)))
 }
 
 // Trouble with the save takes the place of any message but a hint, which the player has paid for.
 // Those two share a row if they fit, since level 2's boards would shrink to make room for another.
 fn draw_message(state: Game, page: Page) {
   trouble = page.trouble else return centered_row(message(state))
-  (in_full, in_brief) = trouble_texts(trouble)
+  wording = trouble_wording(trouble)
   if state.notice is some(:hint(_)) {
-    ui.styled_text(message(state) + highlighted(" {in_brief}"), wraps: true, align: :center)
+    both = message(state) + highlighted(" {wording.beside_hint}")
+    ui.styled_text(both, wraps: true, align: :center)
   } else {
-    centered_row(highlighted(in_full))
+    centered_row(highlighted(wording.alone))
   }
 }
 
@@ -126,7 +124,7 @@ fn draw_record(record: Record, page: Page) {
 
   centered_row([Run { text: record_row("Total", credit => "{record.total(credit)}"), style: bold }])
   ui.spacer()
-  centered_row(save_warning(page) + key_help([("r Esc", "back to the game"), ("q", "quit")]))
+  centered_row(save_warning(page) + help_row([("r Esc", "back to the game"), ("q", "quit")]))
 }
 
 fn record_row(title: Str, cell: fn(Credit) -> Text) -> Text {
@@ -176,15 +174,22 @@ fn message(state: Game) -> List<Run> {
 
 fn highlighted(text: Str) -> List<Run> { [Run { text, style: Style { color: :yellow } }] }
 
-// Returns the full wording, and a brief one to go beside a hint.
-fn trouble_texts(trouble: Trouble) -> (Text, Text) {
+data Wording { alone: Text, beside_hint: Text }
+
+fn trouble_wording(trouble: Trouble) -> Wording {
   match trouble {
-    :unreadable =>
-      ("Your save can't be read, so it's left alone and this is a new game.", "Save can't be read")
-    :damaged =>
-      ("Your save is damaged, so it's left alone and this is a new game.", "Save is damaged")
-    :set_aside(name) =>
-      ("Your save was damaged, so it was set aside as {name}.", "Save set aside as {name}")
+    :unreadable => Wording {
+      alone: "Your save can't be read, so it's left alone and this is a new game.",
+      beside_hint: "Save can't be read",
+    }
+    :damaged => Wording {
+      alone: "Your save is damaged, so it's left alone and this is a new game.",
+      beside_hint: "Save is damaged",
+    }
+    :set_aside(name) => Wording {
+      alone: "Your save was damaged, so it was set aside as {name}.",
+      beside_hint: "Save set aside as {name}",
+    }
   }
 }
 
@@ -232,7 +237,13 @@ fn notice_text(notice: Notice) -> Text {
   }
 }
 
-fn move_keys(state: Game) -> List<(Str, Str)> {
+// Some keys, and what the help says that they do.
+type HelpEntry = (Str, Str)
+
+// The help's first row has the keys that work on this sheet.
+fn sheet_help(state: Game) -> List<HelpEntry> { stage_help(state) + [("c", "start over")] }
+
+fn stage_help(state: Game) -> List<HelpEntry> {
   if state.stage() is not :working and not state.shows_marks() { return [("Enter", "hurry")] }
   if state.is_solved() {
     return [("n", if state.level() < last_level { "next level" } else { "play another" })]
@@ -240,17 +251,10 @@ fn move_keys(state: Game) -> List<(Str, Str)> {
 
   if state.stage() is :open { return [("u", "fold it up again")] }
 
-  tool_keys(state) + [("Enter", "open")]
+  tool_help(state) + [("Enter", "open")]
 }
 
-fn game_keys(state: Game) -> List<(Str, Str)> {
-  at_any_time: List<(Str, Str)> = [("[ ]", "level"), ("r", "record"), ("q", "quit")]
-  if state.is_solved() { return [("u", "undo")] + at_any_time }
-
-  [("u", "undo"), ("h", "hint"), ("n", "new puzzle")] + at_any_time
-}
-
-fn tool_keys(state: Game) -> List<(Str, Str)> {
+fn tool_help(state: Game) -> List<HelpEntry> {
   match state.tool().kind {
     :crease(:x) => [("←→", "move"), ("↑↓", "turn"), ("a d", "fold left, right"), ("Tab", "punch")]
     :crease(:y) => [("↑↓", "move"), ("←→", "turn"), ("w s", "fold up, down"), ("Tab", "punch")]
@@ -259,7 +263,15 @@ fn tool_keys(state: Game) -> List<(Str, Str)> {
   }
 }
 
-fn key_help(entries: [(Str, Str)]) -> List<Run> {
+// The help's second row has the rest.
+fn game_help(state: Game) -> List<HelpEntry> {
+  at_any_time: List<HelpEntry> = [("[ ]", "level"), ("r", "record"), ("q", "quit")]
+  if state.is_solved() { return [("u", "undo")] + at_any_time }
+
+  [("u", "undo"), ("h", "hint"), ("n", "new puzzle")] + at_any_time
+}
+
+fn help_row(entries: [HelpEntry]) -> List<Run> {
   var runs = List<Run>()
   for (key, meaning) in entries {
     if not runs.is_empty() { runs.push(Run { text: "   " }) }
