@@ -152,6 +152,10 @@ pub fn undo_restores(before: Game, action: Action, adjustments: [Action]) -> Pro
 
   game.act(:undo)
   spec restored = Game { ..before, swing: game.swing, notice: none, record: game.record }
+
+  // The prover is much quicker if it takes a fold and a punch one at a time.
+  prove if is_step and action is :fold(_) { identical(game.position, before.position) }
+  prove if is_step and action is :punch { identical(game.position, before.position) }
   proof_only(not is_step or identical(game, restored))
 }
 
