@@ -91,7 +91,6 @@ pub fn Game.resumed(saved: SavedGame, new_level: Level? = none) -> Game? {
   position = try saved.current.restored()
   var left_behind = List<Position>()
   for done, left in saved.left_behind {
-    invariant left_behind.size == done
     invariant every i in 0..done { stands_for(saved.left_behind[i], left_behind[i]) }
 
     left_behind.push(try left.restored())
@@ -129,6 +128,8 @@ fn SavedPosition.restored(self) -> Position? {
   var scraps = List<Attempt>()
   for done, scrap in @scraps {
     invariant scraps.size == done and are_attempts_at(puzzle, scraps)
+
+    // Each attempt so far would be saved just as it was read.
     invariant every i in 0..done { identical(SavedAttempt(scraps[i]), @scraps[i]) }
 
     attempt = try scrap.replayed(puzzle)
@@ -149,7 +150,6 @@ fn SavedAttempt.replayed(self, puzzle: Puzzle) -> Attempt? {
   var attempt = Attempt.new(puzzle)
   if @past_tools.size != @moves.size { return none }
   for i, move in @moves {
-    invariant attempt.round.puzzle == puzzle
     invariant attempt.round.paper.moves == @moves[..i] and attempt.past_tools == @past_tools[..i]
 
     attempt.tool = @past_tools[i]
