@@ -27,8 +27,6 @@
 - `q` quits without asking. Capital letters do nothing.
 - Creases are never diagonal.
 - Opening the paper is free, and can be done at any time.
-- A fold key or Space for a tool that isn't in hand only picks that tool up. After the last fold,
-  the punch is picked up by itself.
 - A punch that's refused costs nothing.
 - Paper that would overhang its board slides back into view.
 - With no color, a hole may hide its cell's layers.
@@ -49,7 +47,6 @@
 ### The record
 - A win that I leave or start over before its marks show doesn't count until undo brings it back and
   they do. But `n` during the last flap's swing still goes up a level.
-- Advice to undo or to open the paper counts as a hint too.
 - While the record is shown, only `r`, Esc and `q` do anything, and an opening waits.
 
 ### The save

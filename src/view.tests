@@ -48,6 +48,18 @@ test "the first screen has a flat sheet, the target and the limits" {
   expect frame.text().contains("Level 1 of 12    Folds ◆    Punches ● ●")
 }
 
+test "the first win in README.md goes as it's told" {
+  var player = Player(1, seed: 1, size: (72, 24))
+  first = player.press("")
+  expect first.text().contains("Folds ◆    Punches ● ●")
+  expect cells_shown(first, is_target: true) == "....../..●●../..●●../......"
+  expect cells_shown(player.press_and_land("a")) == "222/222/222/222"
+  expect cells_shown(player.press("{right} ")) == "222/222/22●/222"
+  expect cells_shown(player.press("{up} ")) == "222/22●/22●/222"
+  expect player.press_and_land("\r").text().contains("Solved!   ✓ 4 matching")
+  expect player.press("n").text().contains("Level 2 of 12")
+}
+
 test "a cell's number and color show its layers" {
   frame = screen_after(2, "{left}d{up}{up}s")
   expect cells_shown(frame) == "4422/4422/22../22.."
